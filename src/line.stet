@@ -41,6 +41,18 @@ pub fn moved(order: Order, herder: Herder, to: Place) -> Order {
   places
 }
 
+// Every other order that the herder can reach by one move or one swap.
+pub fn nearby_orders(order: Order, herder: Herder) -> List<Order> {
+  var orders = List<Order>()
+  for place, other in order {
+    if other == herder { continue }
+    orders.push_unique(moved(order, herder, place))
+    orders.push_unique(swapped(order, herder, other))
+  }
+
+  orders
+}
+
 // Returns each herder's turn, indexed by herder.
 pub fn Camp.turns(self, order: Order) -> [Turn; 5] {
   // When a herd finishes, it and those ahead of it have drunk no more than the well has supplied.

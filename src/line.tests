@@ -7,6 +7,10 @@ expect moved(by_name, :you, 2) == [:amina, :bashir, :you, :chadia, :daoud]
 expect moved(by_name, :daoud, 1) == [:you, :daoud, :amina, :bashir, :chadia]
 expect moved(by_name, :bashir, 2) == by_name
 
+// With a neighbor, moving and swapping come to the same thing.
+expect nearby_orders(by_name, :you).size == 7
+expect nearby_orders(by_name, :bashir).size == 6
+
 test "each herd starts when the one ahead has finished" {
   expect finishes(by_name) == [11, 59, 67, 115, 147]
   expect camp.turns(by_name).map(turn => turn.starts) == [0, 11, 59, 67, 115]

@@ -1,5 +1,6 @@
 // The line and the purses. They change only by a deal, and only with the consent that it needs.
 import ./line { Camp, Herder, Order }
+import ./mind { Terms }
 
 pub const starting_purse = 300
 pub const all_dates = 5 * starting_purse
@@ -9,6 +10,17 @@ pub type Payment = Int where -all_dates <= it <= all_dates
 
 // A new order, and each herder's payment.
 pub data Deal { order: Order, dates: [Payment; 5] }
+
+// Sets one herder's payment, and has `banker` make up the difference. Returns none if that would
+// take more dates than there are.
+pub fn Deal.with_payment(self, herder: Herder, dates: Int, banker: Herder) -> Deal? {
+  require herder != banker
+
+  var deal = self
+  deal.dates[Int(herder)] = try Payment.of(dates)
+  deal.dates[Int(banker)] = try Payment.of(@dates[Int(banker)] + @dates[Int(herder)] - dates)
+  deal
+}
 
 // Why a deal can't even be offered.
 pub type Flaw = same_order | unbalanced | cannot_pay(Herder)
@@ -35,6 +47,10 @@ pub fn Market.purse(self, herder: Herder) -> Int { @purses[Int(herder)] }
 
 pub fn Market.minutes_saved(self, order: Order, herder: Herder) -> Int {
   @camp.minutes_saved(@order, order, herder)
+}
+
+pub fn Market.terms(self, deal: Deal, herder: Herder) -> Terms {
+  Terms { minutes_saved: @minutes_saved(deal.order, herder), dates: deal.dates[Int(herder)] }
 }
 
 pub fn Market.flaw(self, deal: Deal) -> Flaw? {

@@ -33,3 +33,9 @@ test "a deal has to change the line, balance, and be affordable" {
   expect market.flaw(Deal { ..passing, dates: [0, 301, -301, 0, 0] }) == :cannot_pay(:bashir)
   expect market.flaw(Deal { ..passing, dates: [0, 300, -300, 0, 0] }) is none
 }
+
+test "changing a payment keeps the deal balanced" {
+  expect passing.with_payment(:amina, 50, banker: :you)?.dates == [-20, 50, -30, 0, 0]
+  expect passing.with_payment(:amina, Int.min_value(), banker: :you) is none
+  expect passing.with_payment(:amina, -all_dates, banker: :you) is none
+}

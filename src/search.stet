@@ -1,0 +1,54 @@
+// How a computer herder looks for a deal. It's given its own mind and the camp's guesses, and so
+// can't know anyone else's urgency.
+import ./guess { Guess }
+import ./line { Herder, Order, nearby_orders }
+import ./market { Deal, Market }
+import ./mind { Mind, Round }
+
+// How sure of each answer a proposer tries to be, from a gamble to a near certainty.
+const confidences = [0.3, 0.5, 0.7, 0.95]
+
+pub data Searcher { herder: Herder, mind: Mind, round: Round, guesses: [Guess] }
+
+// Pays those whom the order delays, and asks a share from those it speeds up.
+fn Searcher.priced(self, market: Market, order: Order, confidence: F64) -> Deal? {
+  var deal = Deal { order, dates: [0; 5] }
+  for other in Herder.all {
+    saved = market.minutes_saved(order, other)
+    if other == @herder or saved == 0 { continue }
+
+    price = @guesses[Int(other)].price(saved, @round, confidence)
+    dates = if saved < 0 { price } else { price.clamp(-market.purse(other), 0) }
+    deal = try deal.with_payment(other, dates, banker: @herder)
+  }
+
+  deal
+}
+
+// The searcher's gain, times the chance that nobody refuses.
+fn Searcher.prospect(self, market: Market, deal: Deal) -> F64 {
+  var prospect = F64(@mind.gain(market.terms(deal, @herder)))
+  for other in Herder.all {
+    if other != @herder and market.needs_consent(deal, other) {
+      prospect *= @guesses[Int(other)].chance_of_yes(market.terms(deal, other), @round)
+    }
+  }
+
+  prospect
+}
+
+// Returns the most promising deal that moves the searcher, and that hasn't been refused before.
+pub fn Searcher.best_deal(self, market: Market, refused: [Deal]) -> Deal? {
+  var candidates = List<Deal>()
+  for order in nearby_orders(market.order, @herder) {
+    for confidence in confidences {
+      deal = @priced(market, order, confidence) else continue
+      is_worthwhile = @mind.answer(market.terms(deal, @herder), @round) is :yes
+      if is_worthwhile and market.flaw(deal) is none and not refused.has(deal) {
+        candidates.push(deal)
+      }
+    }
+  }
+
+  candidates.max_by(deal => @prospect(market, deal))
+}

@@ -1,0 +1,44 @@
+import ./line { Camp }
+import ./mind { Terms, rounds }
+import ./samples { by_name, camp }
+
+// Everyone but you is known to value a minute at one date.
+fn calm_camp() -> [Guess; 5] {
+  calm = Guess.from_claim(2)
+  [Guess.of_stranger(), calm, calm, calm, calm]
+}
+
+const hurried = Mind { urgency: 6, bluff: 1 }
+
+fn bashirs_deal(guesses: [Guess; 5], refused: [Deal] = []) -> Deal? {
+  searcher = Searcher { herder: :bashir, mind: hurried, round: rounds, guesses }
+  searcher.best_deal(Market.open(camp, by_name), refused)
+}
+
+test "a small herd in a hurry buys its way to the front" {
+  deal = bashirs_deal(calm_camp()) else panic("no deal")
+  expect deal.order == [:bashir, :you, :amina, :chadia, :daoud]
+  expect deal.dates == [49, 9, -58, 0, 0]
+}
+
+test "a herder who has been seen to sell time cheaply is offered less" {
+  var guesses = calm_camp()
+  for _ in 0..2 {
+    guesses[0].learn(Terms { minutes_saved: -10, dates: 15 }, 1, agreed: true)
+  }
+
+  expect bashirs_deal(guesses)?.dates == [9, 9, -18, 0, 0]
+}
+
+test "a refused deal isn't offered again" {
+  first = bashirs_deal(calm_camp()) else panic("no deal")
+  expect bashirs_deal(calm_camp(), [first]) is some(second) and second != first
+}
+
+test "a herder with nothing to gain proposes nothing" {
+  guesses = calm_camp()
+  searcher = Searcher { herder: :amina, mind: hurried, round: 1, guesses }
+  alike = Camp { ..camp, camels: [10; 5] }
+  expect searcher.best_deal(Market.open(alike, [:amina, :bashir, :chadia, :daoud, :you]), [])
+    is none
+}
