@@ -2,7 +2,7 @@ import ./line { swapped }
 import ./samples { by_name, camp }
 import ./well { Well }
 
-// Bashir pays 30 dates to pass Amina, which saves him 40 minutes and costs her 8.
+// Bashir pays 30 dates to pass Amina, which saves him 48 minutes and costs her 8.
 const passing = Deal { order: swapped(by_name, :amina, :bashir), dates: [0, 30, -30, 0, 0] }
 
 test "a deal changes the line and the purses" {

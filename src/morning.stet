@@ -1,0 +1,48 @@
+// How a game begins: the well, the herds, the original line and everyone's private urgency.
+import random
+import ./line { Camp, Herder, Order, nearby_orders }
+import ./mind { Mind, max_bluff, max_urgency }
+import ./well { Camels, Well }
+
+// One herd comes from each band, so that the sizes differ, and by enough to matter.
+const herd_sizes = [(2, 4), (5, 8), (9, 12), (13, 17), (18, 24)]
+
+// A morning is drawn again unless some move of yours gains the camp this many dates.
+const least_opportunity = 60
+
+// Your own mind's bluff is never used, since you do your own bluffing.
+pub data Morning { camp: Camp, order: Order, minds: [Mind; 5] }
+
+pub fn Morning.mind(self, herder: Herder) -> Mind { @minds[Int(herder)] }
+
+// What the time that an order saves is worth to all five together, against the original line.
+pub fn Morning.total_gain(self, order: Order) -> Int {
+  Herder.all.sum(herder => @mind(herder).urgency * @camp.minutes_saved(@order, order, herder))
+}
+
+pub fn Morning.from_seed(seed: Int) -> Morning {
+  var rng = random.new(seed)
+  loop {
+    morning = draw(edit rng)
+    yours = nearby_orders(morning.order, :you)
+    if yours.any(order => morning.total_gain(order) >= least_opportunity) { return morning }
+  }
+}
+
+fn draw(edit rng: random.Rng) -> Morning {
+  well = Well { capacity: 100 * rng.between(4, 6), flow: rng.between(12, 16) }
+
+  var camels: [Camels; 5] = [1; 5]
+  for i, (fewest, most) in herd_sizes { camels[i] = rng.between(fewest, most) }
+  rng.shuffle(edit camels)
+
+  var order: [Herder; 5] = [:you, :amina, :bashir, :chadia, :daoud]
+  rng.shuffle(edit order)
+
+  var minds = [Mind { urgency: 1, bluff: 1 }; 5]
+  for edit mind in minds {
+    mind = Mind { urgency: rng.between(1, max_urgency), bluff: rng.between(1, max_bluff) }
+  }
+
+  Morning { camp: Camp { well, camels }, order, minds }
+}
