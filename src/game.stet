@@ -1,0 +1,149 @@
+// The rounds of bargaining. In each, you may make one offer, and then one computer herder may.
+import arrays
+import ./guess { Guess }
+import ./line { Herder, Order, computers }
+import ./market { Deal, Flaw, Market }
+import ./mind { Answer, Round, rounds }
+import ./morning { Morning }
+import ./search { Searcher }
+
+pub data Proposal { proposer: Herder, deal: Deal }
+
+// A proposal and what came of it. `answers` is by herder, and is none for those who weren't asked.
+pub data Hearing {
+  round: Round,
+  proposal: Proposal,
+  order_before: Order,
+  answers: [Answer?; 5],
+  is_settled: Bool,
+}
+
+pub type Stage = your_turn | awaiting_answer(Proposal) | over
+pub type Move = offer(Deal) | pass | accept | refuse | leave
+
+// The move doesn't fit the stage that the game is in.
+pub data OutOfTurn {}
+
+pub type Game {
+  pub readonly morning: Morning,
+  pub readonly market: Market,
+  pub readonly guesses: [Guess; 5],
+  pub readonly round: Round = 1,
+  pub readonly stage: Stage = :your_turn,
+  pub readonly hearings: List<Hearing> = [],
+}
+  // Nothing that happens leaves a computer herder worse off, by its true urgency.
+  claim every method {
+    @morning == old @morning and every herder: Herder {
+      herder == :you or @fortune(herder) >= (old self).fortune(herder)
+    }
+  }
+
+spec fn Game.fortune(self, herder: Herder) -> Int {
+  @market.purse(herder) - @morning.minds[Int(herder)].urgency * @market.finish(herder)
+}
+
+spec fn spares_you(before: Market, after: Market) -> Bool {
+  after.finish(:you) <= before.finish(:you) and after.purse(:you) >= before.purse(:you)
+}
+
+pub fn Game.new(morning: Morning) -> Game {
+  var guesses = [Guess.of_stranger(); 5]
+  for herder in computers {
+    guesses[Int(herder)] = Guess.from_claim(morning.mind(herder).claimed_urgency())
+  }
+
+  Game { morning, market: Market.open(morning.camp, morning.order), guesses }
+}
+
+// Makes your move, and plays on until it's up to you again. A move that fails changes nothing.
+pub fn Game.play(edit self, move: Move) {
+  // Only your own offer or your acceptance can make you later or poorer.
+  claim move is :offer(_) | :accept or spares_you(old @market, @market)
+  claim if fails { identical(self, old self) }
+
+  match (copy @stage, move) {
+    (_, :leave) => @stage = :over
+    (:your_turn, :offer(deal)) => {
+      if @market.flaw(deal) is some(flaw) { fail flaw }
+      @hear(Proposal { proposer: :you, deal }, :yes)
+      @give_floor_to_computers()
+    }
+    (:your_turn, :pass) => @give_floor_to_computers()
+    (:awaiting_answer(proposal), :accept | :refuse) => {
+      @hear(proposal, if move is :accept { :yes } else { :no })
+      @end_round()
+    }
+    else => fail OutOfTurn {}
+  }
+}
+
+fn Game.give_floor_to_computers(edit self) {
+  claim spares_you(old @market, @market)
+
+  if @next_proposal() is some(proposal) {
+    // You're only troubled for an answer if it would decide the matter.
+    others_agree = @answers(proposal, none).all(answer => answer is none | some(:yes))
+    if others_agree and @market.needs_consent(proposal.deal, :you) {
+      @stage = :awaiting_answer(proposal)
+      return
+    }
+
+    @hear(proposal, none)
+  }
+
+  @end_round()
+}
+
+// The computer herders take turns to speak first, and the floor goes to the first who has a deal.
+fn Game.next_proposal(self) -> Proposal? {
+  refused = @hearings.filter(past => not past.is_settled).map(past => past.proposal.deal)
+  for wait in 0..computers.size {
+    herder = computers[(@round - 1 + wait) % computers.size]
+    searcher = Searcher { herder, mind: @morning.mind(herder), round: @round, guesses: @guesses }
+    if searcher.best_deal(@market, refused) is some(deal) {
+      return Proposal { proposer: herder, deal }
+    }
+  }
+
+  none
+}
+
+fn Game.end_round(edit self) {
+  claim @market == old @market
+
+  if @round == rounds {
+    @stage = :over
+  } else {
+    @round += 1
+    @stage = :your_turn
+  }
+}
+
+// A computer herder is asked if it may refuse, and holds its own proposals to the same standard.
+fn Game.computer_answer(self, proposal: Proposal, herder: Herder) -> Answer? {
+  if herder != proposal.proposer and not @market.needs_consent(proposal.deal, herder) {
+    return none
+  }
+
+  @morning.mind(herder).answer(@market.terms(proposal.deal, herder), @round)
+}
+
+fn Game.answers(self, proposal: Proposal, yours: Answer?) -> [Answer?; 5] {
+  arrays.filled_by(i => if i == 0 { yours } else { @computer_answer(proposal, Herder.all[i]) })
+}
+
+// Collects the answers, lets the camp learn from them, and settles the deal if it has its consents.
+fn Game.hear(edit self, proposal: Proposal, yours: Answer?) {
+  claim yours == :yes or spares_you(old @market, @market)
+
+  answers = @answers(proposal, yours)
+  for herder in Herder.all {
+    answer = answers[Int(herder)] else continue
+    @guesses[Int(herder)].learn(@market.terms(proposal.deal, herder), @round, answer is :yes)
+  }
+
+  order_before = @market.order
+  is_settled = @market.settle(proposal.deal, arrays.map(answers, answer => answer == :yes))
+  @hearings.push(Hearing { round: @round, proposal, order_before, answers, is_settled })
+}
