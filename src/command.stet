@@ -1,0 +1,110 @@
+// Reads one line of what the player types.
+import ./line { Herder, Place }
+import ./market { all_dates }
+
+// A change to the offer that the player is drafting.
+pub type Edit =
+  | swap(Herder, Herder)
+  | move(Herder, Place)
+  | order(line.Order)
+  | payment(Herder, Int)  // what that herder receives from the player, or pays if it's negative
+
+// The commands that are one word.
+pub type Word = pass | yes | no | counter | line | ideas | help | quit
+
+pub type Command = draft(edits: List<Edit>, then_offer: Bool) | word(Word) | blank
+
+pub table Mistake | message: Str {
+  unknown         | "I don't know that command. Type help to see them all."
+  not_alone       | "Type that word on a line by itself."
+  after_offer     | "Put offer at the end of the line."
+  no_herder       | "Name a herder: me, amina, bashir, chadia or daoud (or a, b, c, d)."
+  no_place        | "Give a place from 1 to 5, as in: move me 1"
+  no_amount       | "Give a whole number of dates that the camp could pay, as in: pay amina 20"
+  not_everyone    | "Name each of the five herders once, as in: order c me a d b"
+  self_payment    | "Name the other herder. Your own share is whatever balances the rest."
+}
+
+pub fn parse(text: Str) -> Command {
+  lower = text.lower_ascii().replace(",", " ")
+  var words = Words { items: lower.words().list() }
+  if words.items.is_empty() { return :blank }
+  if words.items is [only] and single_word(only) is some(word) { return :word(word) }
+
+  var edits = List<Edit>()
+  while words.next() is some(verb) {
+    if verb == "offer" {
+      if words.next() is not none { fail Mistake.after_offer }
+      return :draft(edits, then_offer: true)
+    }
+
+    edits.push(words.edit_for(verb))
+  }
+
+  :draft(edits, then_offer: false)
+}
+
+fn single_word(text: Str) -> Word? {
+  match text {
+    "y" => :yes
+    "n" => :no
+    "?" => :help
+    else => Word.from_name(text)
+  }
+}
+
+table herder_named(name: Str) -> Herder? {
+  "me" or "you"   => :you
+  "a" or "amina"  => :amina
+  "b" or "bashir" => :bashir
+  "c" or "chadia" => :chadia
+  "d" or "daoud"  => :daoud
+  else            => none
+}
+
+type Words { items: List<Str>, at: Size = 0 }
+
+fn Words.next(edit self) -> Str? {
+  word = try @items.get(@at)
+  @at += 1
+  word
+}
+
+// Leaves the next word unread if it isn't a name.
+fn Words.herder_if_named(edit self) -> Herder? {
+  herder = try herder_named(try @items.get(@at))
+  @at += 1
+  herder
+}
+
+fn Words.herder(edit self) -> Herder { @herder_if_named() else fail Mistake.no_herder }
+
+fn Words.number(edit self, low: Int, high: Int) -> Int? {
+  number = try (try @next()).to_int()
+  if low <= number <= high { number } else { none }
+}
+
+fn Words.edit_for(edit self, verb: Str) -> Edit {
+  match verb {
+    "swap" => {
+      first = @herder()
+      :swap(first, @herder_if_named() else :you)
+    }
+    "move" => {
+      herder = @herder_if_named() else :you
+      :move(herder, (@number(1, 5) else fail Mistake.no_place) - 1)
+    }
+    "order" => {
+      var herders = [Herder.you; 5]
+      for edit herder in herders { herder = @herder_if_named() else fail Mistake.not_everyone }
+      :order(line.Order.of(herders) else fail Mistake.not_everyone)
+    }
+    "pay" | "ask" => {
+      herder = @herder()
+      if herder == :you { fail Mistake.self_payment }
+      dates = @number(0, all_dates) else fail Mistake.no_amount
+      :payment(herder, if verb == "pay" { dates } else { -dates })
+    }
+    else => fail if single_word(verb) is none { Mistake.unknown } else { Mistake.not_alone }
+  }
+}

@@ -1,0 +1,26 @@
+fn drafting(take change: Edit) -> Command { :draft([change], then_offer: false) }
+
+expect parse("  ") == :blank
+expect parse("PASS") == :word(:pass)
+expect parse("y") == :word(:yes)
+expect parse("offer") == :draft([], then_offer: true)
+expect parse("swap Amina") == drafting(:swap(:amina, :you))
+expect parse("swap a d") == drafting(:swap(:amina, :daoud))
+expect parse("move 1") == drafting(:move(:you, 0))
+expect parse("move chadia 5") == drafting(:move(:chadia, 4))
+expect parse("order c, me, a, d, b") == drafting(:order([:chadia, :you, :amina, :daoud, :bashir]))
+
+expect parse("swap b pay b 30 ask c 5 offer")
+  == :draft([:swap(:bashir, :you), :payment(:bashir, 30), :payment(:chadia, -5)], then_offer: true)
+
+expect parse("dance") fails Mistake.unknown
+expect parse("yes please") fails Mistake.not_alone
+expect parse("offer swap a") fails Mistake.after_offer
+expect parse("swap") fails Mistake.no_herder
+expect parse("move me 0") fails Mistake.no_place
+expect parse("move me 6") fails Mistake.no_place
+expect parse("order a b c d") fails Mistake.not_everyone
+expect parse("order a b c d a") fails Mistake.not_everyone
+expect parse("pay me 5") fails Mistake.self_payment
+expect parse("pay a -5") fails Mistake.no_amount
+expect parse("ask a 99999999999999999999") fails Mistake.no_amount
