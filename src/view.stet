@@ -1,0 +1,197 @@
+// What the player sees during the bargaining. None of it shows a computer herder's true urgency.
+import unicode
+import ./game { Game, Hearing, Proposal }
+import ./line { Camp, Herder, Order, computers }
+import ./market { Deal, Flaw }
+import ./mind { Terms, max_bluff, rounds }
+import ./well { Turn }
+
+const dawn = 6 * 60
+const minutes_per_mark = 6
+
+pub const help = """
+  Draft an offer. A line that rearranges anyone starts a new draft.
+    swap amina          trade places with Amina (or two others: swap a d)
+    move 1              go to place 1 (or move another: move bashir 5)
+    order c me a d b    set the whole line
+    pay amina 30        Amina gets 30 dates from you
+    ask daoud 20        Daoud gives you 20 dates
+  Drafting is free and private. Then use your turn:
+    offer               put the draft to the camp
+    pass                make no offer this round
+  You can do it all at once: swap a pay a 30 offer
+  When you're made an offer:
+    yes, no             accept or refuse it
+    counter             refuse it, and keep it as your draft
+  At any time:
+    line                show the line again
+    quit                stop bargaining, and see the results
+
+  """
+
+pub fn clock(minute: Int) -> Text {
+  "{(dawn + minute) / 60}:{((dawn + minute) % 60).zero_pad(2)}"
+}
+
+pub fn signed(number: Int) -> Text {
+  if number > 0 { "+{number}" } else { "{number}" }
+}
+
+pub fn time_change(minutes_saved: Int) -> Text {
+  if minutes_saved == 0 { return "same" }
+  "{minutes_saved.abs()} min {if minutes_saved > 0 { "earlier" } else { "later" }}"
+}
+
+pub fn names(order: Order) -> Text { order.map(herder => "{herder.title}").join(", ") }
+
+// Lays out a table, indented. `alignments` has an l or an r for each column.
+pub fn columns(alignments: Str, rows: [List<Text>]) -> Text {
+  sides = alignments.bytes.map(side => if side == 'r' { unicode.Align.right } else { :left })
+  unicode.format_table(rows, sides).lines().map(row => "  {row.trim_end()}\n").join("")
+}
+
+pub fn opening(game: Game, seed: Int) -> Text {
+  source = game.market.camp.well
+  yours = game.morning.mind(:you).urgency.with_noun("date")
+  """
+    TURNS AT THE TROUGH (seed {seed})
+
+    Five herders reach the well at dawn. The trough holds {source.capacity} litres and refills
+    at {source.flow} a minute, and each camel drinks {well.drink}. You have {rounds} rounds to bargain over
+    the line. Anyone who would finish later, or would pay, can refuse a deal.
+
+    Each minute is worth {yours} to you, and only you know that.
+    The others all overstate what theirs is worth, by 1 to {max_bluff} dates.
+
+    {line_table(game)}
+    Type help for the commands.
+
+    """
+}
+
+// A herd's stretch of the morning, with its share of waiting for water.
+fn timeline(turn: Turn) -> Text {
+  first = turn.starts / minutes_per_mark
+  marks = turn.finishes / minutes_per_mark - first
+  dry = marks * turn.waited / (turn.finishes - turn.starts)
+  " ".repeat(first) + "#".repeat(marks - dry) + ".".repeat(dry)
+}
+
+pub fn line_table(game: Game) -> Text {
+  market = game.market
+  turns = market.camp.turns(market.order)
+  var rows: List<List<Text>> = [
+    ["", "Herder", "Camels", "Claims", "Dates", "Finds", "Done", "# watering  . waiting"],
+  ]
+  for place, herder in market.order {
+    turn = turns[Int(herder)]
+    claimed = game.morning.mind(herder).claimed_urgency()
+    rows.push([
+      "{place + 1}",
+      "{herder.title}",
+      "{market.camp.camels[Int(herder)]}",
+      if herder == :you { "" } else { "{claimed}/min" },
+      "{market.purse(herder)}",
+      "{turn.found} L",
+      clock(turn.finishes),
+      timeline(turn),
+    ])
+  }
+
+  columns("llrrrrrl", rows)
+}
+
+// What the deal does to each herder, if it's made when the line stands in the order `from`.
+pub fn deal_table(game: Game, from: Order, deal: Deal) -> Text {
+  camp = game.market.camp
+  var rows: List<List<Text>> = [["", "Herder", "Done", "Change", "Dates", ""]]
+  for place, herder in deal.order {
+    saved = camp.minutes_saved(from, deal.order, herder)
+    terms = Terms { minutes_saved: saved, dates: deal.dates[Int(herder)] }
+    rows.push([
+      "{place + 1}",
+      "{herder.title}",
+      clock(camp.finish(deal.order, herder)),
+      time_change(saved),
+      if terms.dates == 0 { "" } else { signed(terms.dates) },
+      remark(game, herder, terms),
+    ])
+  }
+
+  columns("llrrrl", rows)
+}
+
+fn remark(game: Game, herder: Herder, terms: Terms) -> Text {
+  mind = game.morning.mind(herder)
+  if herder == :you {
+    gain = mind.gain(terms)
+    return if gain == 0 {
+      "you break even"
+    } else {
+      "you {if gain > 0 { "gain" } else { "LOSE" }} {gain.abs()} in all"
+    }
+  }
+
+  if terms.minutes_saved >= 0 { return "" }
+  "claims that the delay costs {mind.claimed_urgency() * -terms.minutes_saved}"
+}
+
+pub fn draft(game: Game, deal: Deal) -> Text {
+  deciders = computers.filter(herder => game.market.needs_consent(deal, herder))
+  status = if game.market.flaw(deal) is some(found) {
+    flaw(found)
+  } else if deciders.is_empty() {
+    "Nobody can refuse this. Type offer to make it so.\n"
+  } else {
+    "It needs a yes from {deciders.map(herder => "{herder.title}").join(", ")}. "
+      + "Use pay, ask or offer.\n"
+  }
+
+  "Your draft:\n{deal_table(game, game.market.order, deal)}{status}"
+}
+
+pub fn flaw(found: Flaw) -> Text {
+  match found {
+    :same_order => "An offer has to change the line. Use swap, move or order.\n"
+    :unbalanced => "The dates paid don't equal the dates received.\n"
+    :cannot_pay(:you) => "You don't have that many dates.\n"
+    :cannot_pay(herder) => "{herder.title} doesn't have that many dates.\n"
+  }
+}
+
+pub fn proposal(game: Game, from: Order, made: Proposal) -> Text {
+  heading = if made.proposer == :you { "You offer" } else { "{made.proposer.title} offers" }
+  "{heading}:\n{deal_table(game, from, made.deal)}"
+}
+
+pub fn verdict(hearing: Hearing) -> Text {
+  var text = ""
+  for herder in computers {
+    if herder == hearing.proposal.proposer { continue }
+    reply = match hearing.answers[Int(herder)] else continue {
+      :yes => "agrees."
+      :nearly => "hesitates, and refuses. It was close."
+      :no => "refuses flatly."
+    }
+
+    text.add("{herder.title} {reply}\n")
+  }
+
+  text + if hearing.is_settled { "The bargain is struck.\n" } else { "No deal.\n" }
+}
+
+// Says what the game is waiting for.
+pub fn prompt(game: Game) -> Text {
+  match game.stage {
+    :your_turn => {
+      guess = game.guesses[Int(Herder.you)].urgency().to_fixed(1)
+      "Round {game.round} of {rounds}. They guess that your minute is worth {guess}. Your move?\n"
+    }
+    :awaiting_answer(_) => if game.round < rounds {
+      "Yes, no or counter?\n"
+    } else {
+      "Yes or no?\n"
+    }
+    :over => ""
+  }
+}
