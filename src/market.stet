@@ -11,6 +11,8 @@ pub type Payment = Int where -all_dates <= it <= all_dates
 // A new order, and each herder's payment.
 pub data Deal { order: Order, dates: [Payment; 5] }
 
+pub fn Deal.unpaid(order: Order) -> Deal { Deal { order, dates: [0; 5] } }
+
 // Sets one herder's payment, and has `banker` make up the difference. Returns none if that would
 // take more dates than there are.
 pub fn Deal.with_payment(self, herder: Herder, dates: Int, banker: Herder) -> Deal? {

@@ -12,7 +12,7 @@ pub data Searcher { herder: Herder, mind: Mind, round: Round, guesses: [Guess] }
 
 // Pays those whom the order delays, and asks a share from those it speeds up.
 fn Searcher.priced(self, market: Market, order: Order, confidence: F64) -> Deal? {
-  var deal = Deal { order, dates: [0; 5] }
+  var deal = Deal.unpaid(order)
   for other in Herder.all {
     saved = market.minutes_saved(order, other)
     if other == @herder or saved == 0 { continue }

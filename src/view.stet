@@ -66,6 +66,7 @@ pub fn opening(game: Game, seed: Int) -> Text {
     {line_table(game)}
     Type help for the commands.
 
+
     """
 }
 

@@ -1,0 +1,110 @@
+// Turns each line that the player types into moves, and returns what to print.
+import ./command { Edit, Word }
+import ./game { Game, Move }
+import ./line { moved, swapped }
+import ./market { Deal }
+import ./morning { Morning }
+import ./view
+
+pub type Session { pub readonly game: Game, draft: Deal }
+
+pub fn Session.new(morning: Morning) -> Session {
+  Session { game: Game.new(morning), draft: Deal.unpaid(morning.order) }
+}
+
+pub fn Session.is_over(self) -> Bool { @game.stage is :over }
+
+pub fn Session.respond(edit self, typed: Str) -> Text {
+  parsed = command.parse(typed) catch mistake { return "{mistake.message}\n" }
+  match parsed {
+    :blank => view.prompt(@game)
+    :word(word) => @obey(word)
+    :draft(edits, then_offer) => {
+      if @game.stage is not :your_turn { return @out_of_turn() }
+      @draft = @edited(edits) else return "There aren't that many dates in the whole camp.\n"
+      if then_offer { @play(:offer(@draft)) } else { view.draft(@game, @draft) }
+    }
+  }
+}
+
+pub fn Session.leave(edit self) -> Text { @play(:leave) }
+
+fn Session.obey(edit self, word: Word) -> Text {
+  match word {
+    :help => view.help
+    :line => view.line_table(@game)
+    :quit => @leave()
+    :pass => @play(:pass)
+    :yes => @play(:accept)
+    :no => @play(:refuse)
+    :counter => {
+      :awaiting_answer(proposal) = @game.stage else return @out_of_turn()
+      @draft = proposal.deal
+      report = @play(:refuse)
+      if @is_over() { report } else { report + view.draft(@game, @draft) }
+    }
+  }
+}
+
+fn Session.out_of_turn(self) -> Text {
+  reason = if @game.stage is :your_turn {
+    "Nobody is waiting for your answer."
+  } else {
+    "Answer the offer first."
+  }
+
+  "{reason}\n{view.prompt(@game)}"
+}
+
+// Returns none if the player's share of the payments would be out of range.
+fn Session.edited(self, edits: [Edit]) -> Deal? {
+  is_new = edits.any(change => change is not :payment(_, _))
+  var deal = if is_new { Deal.unpaid(@game.market.order) } else { @draft }
+  for change in edits {
+    match change {
+      :swap(first, second) => deal.order = swapped(deal.order, first, second)
+      :move(herder, place) => deal.order = moved(deal.order, herder, place)
+      :order(order) => deal.order = order
+      :payment(herder, dates) => deal = try deal.with_payment(herder, dates, banker: :you)
+    }
+  }
+
+  deal
+}
+
+// Makes the move, and reports all that follows from it.
+fn Session.play(edit self, move: Move) -> Text {
+  heard = @game.hearings.size
+  order = @game.market.order
+  @game.play(move) catch e {
+    return match e {
+      market.Flaw(flaw) => view.flaw(flaw)
+      game.OutOfTurn(_) => @out_of_turn()
+    }
+  }
+
+  var report = ""
+  for hearing in @game.hearings[heard..] {
+    // A proposal that the player has just answered is already on the screen.
+    if move is not :accept | :refuse {
+      report.add("\n" + view.proposal(@game, hearing.order_before, hearing.proposal))
+    }
+
+    report.add(view.verdict(hearing))
+  }
+
+  has_computer_spoken = @game.hearings[heard..].any(hearing => hearing.proposal.proposer != :you)
+  if @game.stage is :awaiting_answer(proposal) {
+    report.add("\n" + view.proposal(@game, @game.market.order, proposal))
+  } else if move is not :leave and not has_computer_spoken {
+    report.add("\nThe others have nothing to offer this round.\n")
+  }
+
+  if @game.market.order != order {
+    // The draft's payments were meant for the old line.
+    @draft = Deal.unpaid(@game.market.order)
+    if not @is_over() { report.add("\n" + view.line_table(@game)) }
+  }
+
+  if @is_over() { report } else { report + "\n" + view.prompt(@game) }
+}

@@ -1,0 +1,63 @@
+import ./samples { by_name, sample_morning }
+
+// With two camels behind your eighteen, Amina offers to pass you as soon as she may speak.
+fn awaiting_answer() -> Session {
+  var morning = copy sample_morning
+  morning.camp.camels = [18, 2, 5, 12, 8]
+  var session = Session.new(morning)
+  expect session.respond("pass").ends_with("Yes, no or counter?\n")
+  session
+}
+
+test "drafting costs no turn, and tells the camp nothing" {
+  var session = Session.new(sample_morning)
+  expect session.respond("swap b ask b 200").starts_with("Your draft:\n")
+  expect session.game == Game.new(sample_morning)
+}
+
+test "payments adjust the draft, and a rearrangement starts a new one" {
+  var session = Session.new(sample_morning)
+  _ = session.respond("swap b ask b 200")
+  _ = session.respond("ask b 190 ask a 5")
+  expect session.draft
+    == Deal { order: [:bashir, :amina, :you, :chadia, :daoud], dates: [195, -5, -190, 0, 0] }
+  _ = session.respond("swap c d move 2")
+  expect session.draft == Deal.unpaid([:amina, :you, :bashir, :daoud, :chadia])
+}
+
+test "a refused draft is kept for haggling, and a settled one is cleared" {
+  var session = Session.new(sample_morning)
+  expect session.respond("swap b ask b 290 offer").contains("Bashir refuses flatly.\nNo deal.\n")
+  expect session.draft.dates == [290, 0, -290, 0, 0]
+  expect session.respond("ask b 200 offer").contains("Bashir agrees.\nThe bargain is struck.\n")
+  expect session.draft == Deal.unpaid(session.game.market.order)
+}
+
+test "a line that can't be obeyed says why, and changes nothing" {
+  (typed, reply) = each(
+    ("offer", "An offer has to change the line."),
+    ("swap a pay a 301 offer", "You don't have that many dates."),
+    ("swap a ask a 301 offer", "Amina doesn't have that many dates."),
+    ("pay a 1500 pay b 1500", "There aren't that many dates in the whole camp."),
+    ("yes", "Nobody is waiting for your answer."),
+    ("counter", "Nobody is waiting for your answer."),
+    ("sing", "I don't know that command."),
+  )
+  var session = Session.new(sample_morning)
+  expect session.respond(typed).starts_with(reply)
+  expect session.game == Game.new(sample_morning)
+}
+
+test "only yes accepts an offer" {
+  var session = awaiting_answer()
+  _ = session.respond(each("no", "counter", "quit", "pass", "offer", "", "yes please", "line"))
+  expect session.game.market.order == by_name
+}
+
+test "yes strikes the bargain, and counter makes it your draft" {
+  var accepting = awaiting_answer(), countering = awaiting_answer()
+  expect accepting.respond("yes").contains("The bargain is struck.\n")
+  expect countering.respond("counter").contains("No deal.\n")
+  expect countering.draft == accepting.game.hearings[0].proposal.deal
+  expect accepting.game.market.order == countering.draft.order
+}
