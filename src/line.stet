@@ -41,6 +41,16 @@ pub fn moved(order: Order, herder: Herder, to: Place) -> Order {
   places
 }
 
+pub fn all_orders() -> List<Order> {
+  var orders: List<Order> = [[:you, :amina, :bashir, :chadia, :daoud]]
+  for last in 1..5 {
+    // Each arrangement of the places before `last` has the next herder put into every gap.
+    orders = orders.flat_map(order => List.filled_by(last + 1, to => moved(order, order[last], to)))
+  }
+
+  orders
+}
+
 // Every other order that the herder can reach by one move or one swap.
 pub fn nearby_orders(order: Order, herder: Herder) -> List<Order> {
   var orders = List<Order>()

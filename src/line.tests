@@ -10,6 +10,7 @@ expect moved(by_name, :bashir, 2) == by_name
 // With a neighbor, moving and swapping come to the same thing.
 expect nearby_orders(by_name, :you).size == 7
 expect nearby_orders(by_name, :bashir).size == 6
+expect all_orders().size == 120 and Set.of(all_orders()).size == 120
 
 test "each herd starts when the one ahead has finished" {
   expect finishes(by_name) == [11, 59, 67, 115, 147]

@@ -2,6 +2,7 @@
 import cli
 import io
 import ./morning { Morning }
+import ./results
 import ./session { Session }
 import ./view
 
@@ -30,4 +31,6 @@ fn play(seed: Int) {
 
     io.write_stdout(reply)
   }
+
+  io.write_stdout(results.report(session.game))
 }

@@ -14,7 +14,11 @@ test "a seed repeats its game" with scenarios {
 }
 
 test "the game ends when the input does" with scenarios {
-  with_game(() => { expect run_command("", input: "").exit_code == 0 })
+  with_game(() => {
+    ended = run_command("", input: "")
+    expect ended.exit_code == 0
+    expect ended.stdout.ends_with("You leave no better and no worse off than you came.\n")
+  })
 }
 
 test "a bad option is reported" with scenarios {

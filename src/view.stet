@@ -44,6 +44,10 @@ pub fn time_change(minutes_saved: Int) -> Text {
 
 pub fn names(order: Order) -> Text { order.map(herder => "{herder.title}").join(", ") }
 
+pub fn claim_of(game: Game, herder: Herder) -> Text {
+  if herder == :you { "" } else { "{game.morning.mind(herder).claimed_urgency()}/min" }
+}
+
 // Lays out a table, indented. `alignments` has an l or an r for each column.
 pub fn columns(alignments: Str, rows: [List<Text>]) -> Text {
   sides = alignments.bytes.map(side => if side == 'r' { unicode.Align.right } else { :left })
@@ -86,12 +90,11 @@ pub fn line_table(game: Game) -> Text {
   ]
   for place, herder in market.order {
     turn = turns[Int(herder)]
-    claimed = game.morning.mind(herder).claimed_urgency()
     rows.push([
       "{place + 1}",
       "{herder.title}",
       "{market.camp.camels[Int(herder)]}",
-      if herder == :you { "" } else { "{claimed}/min" },
+      claim_of(game, herder),
       "{market.purse(herder)}",
       "{turn.found} L",
       clock(turn.finishes),

@@ -10,6 +10,7 @@ expect_text() {
 for seed in 1 2 3 4 5 6 7 8 9 10; do
   printf 'pass\nyes\n%.0s' 1 2 3 4 5 6 7 8 | "$PROGRAM" --seed "$seed" > out
   expect_text 'Round 8 of 8'
+  expect_text 'RESULTS'
   if grep '.\{81\}' out; then echo "seed $seed: a line is too wide for a terminal"; exit 1; fi
 done
 

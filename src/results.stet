@@ -1,0 +1,113 @@
+// The reckoning after the bargaining. This is the only place where true urgencies are shown.
+import ./game { Game, Hearing }
+import ./line { Herder, Order, all_orders }
+import ./market { starting_purse }
+import ./mind { Terms }
+import ./morning { Morning }
+import ./view { clock, columns, signed, time_change }
+
+pub fn report(game: Game) -> Text {
+  var text = "\nRESULTS\n\nThe original line was {view.names(game.morning.order)}.\n"
+  var received = [0; 5]
+  bargains = game.hearings.filter(hearing => hearing.is_settled)
+  if bargains.is_empty() { text.add("No bargain was struck, so it stands.\n") }
+  for index, bargain in bargains {
+    for i in 0..5 { received[i] += bargain.proposal.deal.dates[i] }
+    proposer = if bargain.proposal.proposer == :you {
+      "you"
+    } else {
+      bargain.proposal.proposer.title
+    }
+
+    text.add("\nBargain {index + 1}, offered by {proposer} in round {bargain.round}:\n")
+    text.add(bargain_table(game.morning, bargain, received))
+  }
+
+  "{text}\n{standings(game)}\n{summary(game)}"
+}
+
+// How much better off a herder is than in the original line, having received this many dates.
+fn gain(morning: Morning, order: Order, herder: Herder, dates: Int) -> Int {
+  minutes_saved = morning.camp.minutes_saved(morning.order, order, herder)
+  morning.mind(herder).gain(Terms { minutes_saved, dates })
+}
+
+fn final_gain(game: Game, herder: Herder) -> Int {
+  gain(game.morning, game.market.order, herder, game.market.purse(herder) - starting_purse)
+}
+
+// Compares the line after a bargain with the original. `received` covers every bargain so far.
+fn bargain_table(morning: Morning, bargain: Hearing, received: [Int; 5]) -> Text {
+  deal = bargain.proposal.deal
+  var rows: List<List<Text>> = [
+    ["", "Herder", "Original", "Now", "Change", "Net dates", "Net gain", "This deal"],
+  ]
+  for place, herder in deal.order {
+    net_dates = received[Int(herder)]
+    net_gain = gain(morning, deal.order, herder, net_dates)
+    gain_before = gain(morning, bargain.order_before, herder, net_dates - deal.dates[Int(herder)])
+    rows.push([
+      "{place + 1}",
+      "{herder.title}",
+      clock(morning.camp.finish(morning.order, herder)),
+      clock(morning.camp.finish(deal.order, herder)),
+      time_change(morning.camp.minutes_saved(morning.order, deal.order, herder)),
+      signed(net_dates),
+      signed(net_gain),
+      signed(net_gain - gain_before),
+    ])
+  }
+
+  columns("llrrrrrr", rows)
+}
+
+fn standings(game: Game) -> Text {
+  var rows: List<List<Text>> = [["Herder", "Gain", "Claimed", "Truly"]]
+  for herder in Herder.all.sorted_by(herder => -final_gain(game, herder)) {
+    mind = game.morning.mind(herder)
+    rows.push([
+      "{herder.title}",
+      signed(final_gain(game, herder)),
+      view.claim_of(game, herder),
+      "{mind.urgency}/min",
+    ])
+  }
+
+  "The truth comes out:\n{columns("lrrrl", rows)}"
+}
+
+fn best_order(morning: Morning) -> Order {
+  all_orders().max_by(order => morning.total_gain(order)) else panic("there are 120 orders")
+}
+
+fn summary(game: Game) -> Text {
+  morning = game.morning
+  best = best_order(morning)
+  total = morning.total_gain(game.market.order)
+  camp = if total == morning.total_gain(best) {
+    "Together you gained {total}, and no line could have done better."
+  } else {
+    "Together you gained {total} of a possible {morning.total_gain(best)}.\n"
+      + "The best line was {view.names(best)}."
+  }
+
+  guess = game.guesses[Int(Herder.you)].urgency().to_fixed(1)
+  """
+    {camp}
+    They guessed that your minute was worth {guess}, and it was {morning.mind(:you).urgency}.
+    {your_result(game)}
+
+    """
+}
+
+fn your_result(game: Game) -> Text {
+  yours = final_gain(game, :you)
+  if yours == 0 { return "You leave no better and no worse off than you came." }
+  if yours < 0 {
+    return "You leave {(-yours).with_noun("date")} worse off than you came."
+  }
+
+  ahead = Herder.all.count(herder => final_gain(game, herder) > yours)
+  rank = if ahead == 0 { "Nobody bargained better!" } else { "{ahead} of the others did better." }
+  "You leave {yours.with_noun("date")} better off than you came. {rank}"
+}
