@@ -4,6 +4,7 @@ import ./line { Herder, Order, all_orders }
 import ./market { starting_purse }
 import ./mind { Terms }
 import ./morning { Morning }
+import ./tales
 import ./view { clock, columns, signed, time_change }
 
 pub fn report(game: Game) -> Text {
@@ -62,7 +63,7 @@ fn bargain_table(morning: Morning, bargain: Hearing, received: [Int; 5]) -> Text
 }
 
 fn standings(game: Game) -> Text {
-  var rows: List<List<Text>> = [["Herder", "Gain", "Claimed", "Truly"]]
+  var rows: List<List<Text>> = [["Herder", "Gain", "Claimed", "Truly", "The real reason"]]
   for herder in Herder.all.sorted_by(herder => -final_gain(game, herder)) {
     mind = game.morning.mind(herder)
     rows.push([
@@ -70,6 +71,7 @@ fn standings(game: Game) -> Text {
       signed(final_gain(game, herder)),
       view.claim_of(game, herder),
       "{mind.urgency}/min",
+      "{tales.reason(herder, mind.urgency)}",
     ])
   }
 

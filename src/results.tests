@@ -30,12 +30,12 @@ test "each bargain is compared with the original line" {
       5  Daoud       8:27  8:27            same          0         0          0
 
     The truth comes out:
-      Herder  Gain  Claimed  Truly
-      Bashir   +95    6/min  5/min
-      You      +32           3/min
-      Amina    +24    5/min  2/min
-      Chadia     0    5/min  1/min
-      Daoud      0    8/min  6/min
+      Herder  Gain  Claimed  Truly  The real reason
+      Bashir   +95    6/min  5/min  a debt that falls due at noon
+      You      +32           3/min  a long ride before the heat
+      Amina    +24    5/min  2/min  a game of draughts with her sister
+      Chadia     0    5/min  1/min  a poem that she wants to finish
+      Daoud      0    8/min  6/min  a caravan that leaves without him
 
     Together you gained 151 of a possible 867.
     The best line was Bashir, Daoud, You, Amina, Chadia.

@@ -4,6 +4,7 @@ import ./game { Game, Hearing, Proposal }
 import ./line { Camp, Herder, Order, computers }
 import ./market { Deal, Flaw }
 import ./mind { Terms, max_bluff, rounds }
+import ./tales
 import ./well { Turn }
 
 const dawn = 6 * 60
@@ -56,7 +57,7 @@ pub fn columns(alignments: Str, rows: [List<Text>]) -> Text {
 
 pub fn opening(game: Game, seed: Int) -> Text {
   source = game.market.camp.well
-  yours = game.morning.mind(:you).urgency.with_noun("date")
+  urgency = game.morning.mind(:you).urgency
   """
     TURNS AT THE TROUGH (seed {seed})
 
@@ -64,14 +65,24 @@ pub fn opening(game: Game, seed: Int) -> Text {
     at {source.flow} a minute, and each camel drinks {well.drink}. You have {rounds} rounds to bargain over
     the line. Anyone who would finish later, or would pay, can refuse a deal.
 
-    Each minute is worth {yours} to you, and only you know that.
-    The others all overstate what theirs is worth, by 1 to {max_bluff} dates.
+    Your secret: you have {tales.reason(:you, urgency)}.
+    Each minute is worth {urgency.with_noun("date")} to you. Leave as far ahead as you can.
 
+    The others all overstate what a minute is worth to them, by 1 to {max_bluff} dates:
+    {stories(game)}
     {line_table(game)}
     Type help for the commands.
 
 
     """
+}
+
+fn stories(game: Game) -> Text {
+  columns("ll", Herder.all.filter_map(herder => {
+    story = try tales.story(herder, game.morning.mind(herder).claimed_urgency())
+    row: List<Text> = ["{herder.title}", "\"{story}\""]
+    row
+  }))
 }
 
 // A herd's stretch of the morning, with its share of waiting for water.
