@@ -32,6 +32,7 @@ pub fn Session.leave(edit self) -> Text { @play(:leave) }
 fn Session.obey(edit self, word: Word) -> Text {
   match word {
     :help => view.help
+    :ideas => view.ideas(@game)
     :line => view.line_table(@game)
     :quit => @leave()
     :pass => @play(:pass)

@@ -61,3 +61,14 @@ test "yes strikes the bargain, and counter makes it your draft" {
   expect countering.draft == accepting.game.hearings[0].proposal.deal
   expect accepting.game.market.order == countering.draft.order
 }
+
+test "each idea can be typed as it's shown, and is worth what it says" {
+  var session = Session.new(sample_morning)
+  rows = session.respond("ideas").lines().map(row => "{row}")
+  expect rows.size == 10
+  for row in rows[2..9] {
+    [verb, target, worth, ..] = row.words().list() else panic("a short row")
+    _ = session.respond("{verb} {target}")
+    expect worth.to_int() == 3 * session.game.market.minutes_saved(session.draft.order, :you)
+  }
+}

@@ -1,7 +1,7 @@
 // What the player sees during the bargaining. None of it shows a computer herder's true urgency.
 import unicode
 import ./game { Game, Hearing, Proposal }
-import ./line { Camp, Herder, Order, computers }
+import ./line { Camp, Herder, Order, computers, moved, nearby_orders, place_of }
 import ./market { Deal, Flaw }
 import ./mind { Terms, max_bluff, rounds }
 import ./tales
@@ -25,6 +25,7 @@ pub const help = """
     yes, no             accept or refuse it
     counter             refuse it, and keep it as your draft
   At any time:
+    ideas               compare your simple moves
     line                show the line again
     quit                stop bargaining, and see the results
 
@@ -71,7 +72,7 @@ pub fn opening(game: Game, seed: Int) -> Text {
     The others all overstate what a minute is worth to them, by 1 to {max_bluff} dates:
     {stories(game)}
     {line_table(game)}
-    Type help for the commands.
+    Type ideas to see your options, or help for the commands.
 
 
     """
@@ -114,6 +115,30 @@ pub fn line_table(game: Game) -> Text {
   }
 
   columns("llrrrrrl", rows)
+}
+
+// Your simple moves, and what each would do to everyone's time.
+pub fn ideas(game: Game) -> Text {
+  market = game.market
+  urgency = game.morning.mind(:you).urgency
+  var rows: List<List<Text>> = [["Try", "Worth to you"]]
+  for herder in Herder.all { rows[0].push("{herder.title}") }
+  for order in nearby_orders(market.order, :you) {
+    place = place_of(order, :you)
+    is_move = order == moved(market.order, :you, place)
+    var row: List<Text> = [
+      if is_move { "move {place + 1}" } else { "swap {market.order[place].name}" },
+      signed(urgency * market.minutes_saved(order, :you)),
+    ]
+    for herder in Herder.all { row.push(signed(market.minutes_saved(order, herder))) }
+    rows.push(row)
+  }
+
+  """
+    The minutes that each herder would gain or lose:
+    {columns("lrrrrrr", rows)}Pay those who lose time, and ask a share from those who gain it.
+
+    """
 }
 
 // What the deal does to each herder, if it's made when the line stands in the order `from`.
