@@ -24,7 +24,7 @@ test "an offer that would leave a computer herder worse off is refused" {
 
 test "a flawed offer or a move out of turn is rejected" {
   var game = Game.new(sample_morning)
-  expect game.play(:offer(sale_to_amina(301))) fails Flaw.cannot_pay(:amina)
+  expect game.play(:offer(sale_to_amina(501))) fails Flaw.cannot_pay(:amina)
   expect game.play(:accept) fails OutOfTurn {}
   game.play(:leave)
   expect game.play(:pass) fails OutOfTurn {}
@@ -88,7 +88,7 @@ test "the hearings account for every change, and each settled one had its consen
 
   expect game.stage is :over
 
-  var order = morning.order, purses = [300; 5]
+  var order = morning.order, purses = [500; 5]
   for hearing in game.hearings {
     expect hearing.order_before == order
     expect hearing.is_settled == hearing.answers.all(answer => answer is none | some(:yes))

@@ -2,7 +2,7 @@
 import ./line { Camp, Herder, Order }
 import ./mind { Terms }
 
-pub const starting_purse = 300
+pub const starting_purse = 500
 pub const all_dates = 5 * starting_purse
 
 // What a herder receives in a deal. It's negative for one who pays.

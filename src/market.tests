@@ -9,7 +9,7 @@ test "a deal changes the line and the purses" {
   var market = Market.open(camp, by_name)
   expect market.settle(passing, [false, true, true, false, false])
   expect market.order == [:you, :bashir, :amina, :chadia, :daoud]
-  expect market.purses == [300, 330, 270, 300, 300]
+  expect market.purses == [500, 530, 470, 500, 500]
 }
 
 test "the herder who's delayed and the one who pays can each refuse" {
@@ -17,7 +17,7 @@ test "the herder who's delayed and the one who pays can each refuse" {
   agreed = each([true, false, true, true, true], [true, true, false, true, true])
   expect not market.settle(passing, agreed)
   expect market.order == by_name
-  expect market.purses == [300; 5]
+  expect market.purses == [500; 5]
 }
 
 test "a herder who keeps their place but finishes later can refuse" {
@@ -30,8 +30,8 @@ test "a deal has to change the line, balance, and be affordable" {
   market = Market.open(camp, by_name)
   expect market.flaw(Deal { ..passing, order: by_name }) == :same_order
   expect market.flaw(Deal { ..passing, dates: [0, 31, -30, 0, 0] }) == :unbalanced
-  expect market.flaw(Deal { ..passing, dates: [0, 301, -301, 0, 0] }) == :cannot_pay(:bashir)
-  expect market.flaw(Deal { ..passing, dates: [0, 300, -300, 0, 0] }) is none
+  expect market.flaw(Deal { ..passing, dates: [0, 501, -501, 0, 0] }) == :cannot_pay(:bashir)
+  expect market.flaw(Deal { ..passing, dates: [0, 500, -500, 0, 0] }) is none
 }
 
 test "changing a payment keeps the deal balanced" {

@@ -1,6 +1,6 @@
 // What a herder's time is really worth, what they say it's worth, and how they answer an offer.
 
-pub const rounds = 8
+pub const rounds = 6
 pub const max_urgency = 6
 pub const max_bluff = 4
 
@@ -29,13 +29,18 @@ pub fn Mind.claimed_urgency(self) -> Int {
 // How much better off the terms leave this herder, in dates.
 pub fn Mind.gain(self, terms: Terms) -> Int { @urgency * terms.minutes_saved + terms.dates }
 
-// The gain that a herder holds out for. One who's delayed wants most of their bluff paid for, and
-// one who's sped up wants to keep about a third of the benefit. Both give way as the rounds run
+// The gain that a herder holds out for. One who's delayed wants about half of their bluff paid for,
+// and one who's sped up wants to keep about a third of the benefit. Both give way as the rounds run
 // out.
 fn Mind.margin(self, minutes_saved: Int, round: Round) -> Int {
   claim result >= 1
 
-  wanted = if minutes_saved < 0 { @bluff * -minutes_saved } else { @urgency * minutes_saved / 3 }
+  wanted = if minutes_saved < 0 {
+    @bluff * -minutes_saved / 2
+  } else {
+    @urgency * minutes_saved / 3
+  }
+
   1 + wanted * (rounds - round) / rounds
 }
 

@@ -30,7 +30,7 @@ pub fn Morning.from_seed(seed: Int) -> Morning {
 }
 
 fn draw(edit rng: random.Rng) -> Morning {
-  well = Well { capacity: 100 * rng.between(4, 6), flow: rng.between(12, 16) }
+  well = Well { capacity: 100 * rng.between(3, 5), flow: rng.between(10, 13) }
 
   var camels: [Camels; 5] = [1; 5]
   for i, (fewest, most) in herd_sizes { camels[i] = rng.between(fewest, most) }

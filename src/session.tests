@@ -1,10 +1,14 @@
 import ./samples { by_name, sample_morning }
 
 // With two camels behind your eighteen, Amina offers to pass you as soon as she may speak.
-fn awaiting_answer() -> Session {
+fn blocking_amina() -> Session {
   var morning = copy sample_morning
   morning.camp.camels = [18, 2, 5, 12, 8]
-  var session = Session.new(morning)
+  Session.new(morning)
+}
+
+fn awaiting_answer() -> Session {
+  var session = blocking_amina()
   expect session.respond("pass").ends_with("Yes, no or counter?\n")
   session
 }
@@ -26,19 +30,20 @@ test "payments adjust the draft, and a rearrangement starts a new one" {
 }
 
 test "a refused draft is kept for haggling, and a settled one is cleared" {
-  var session = Session.new(sample_morning)
-  expect session.respond("swap b ask b 290 offer").contains("Bashir refuses flatly.\nNo deal.\n")
-  expect session.draft.dates == [290, 0, -290, 0, 0]
-  expect session.respond("ask b 200 offer").contains("Bashir agrees.\nThe bargain is struck.\n")
+  var session = blocking_amina()
+  expect session.respond("swap a ask a 290 offer").contains("Amina refuses flatly.\nNo deal.\n")
+  _ = session.respond("no")
+  expect session.draft.dates == [290, -290, 0, 0, 0]
+  expect session.respond("ask a 20 offer").contains("Amina agrees.\nThe bargain is struck.\n")
   expect session.draft == Deal.unpaid(session.game.market.order)
 }
 
 test "a line that can't be obeyed says why, and changes nothing" {
   (typed, reply) = each(
     ("offer", "An offer has to change the line."),
-    ("swap a pay a 301 offer", "You don't have that many dates."),
-    ("swap a ask a 301 offer", "Amina doesn't have that many dates."),
-    ("pay a 1500 pay b 1500", "There aren't that many dates in the whole camp."),
+    ("swap a pay a 501 offer", "You don't have that many dates."),
+    ("swap a ask a 501 offer", "Amina doesn't have that many dates."),
+    ("pay a 2500 pay b 2500", "There aren't that many dates in the whole camp."),
     ("yes", "Nobody is waiting for your answer."),
     ("counter", "Nobody is waiting for your answer."),
     ("sing", "I don't know that command."),

@@ -8,7 +8,7 @@ import ./tales
 import ./well { Turn }
 
 const dawn = 6 * 60
-const minutes_per_mark = 6
+const minutes_per_mark = 8
 
 pub const help = """
   Draft an offer. A line that rearranges anyone starts a new draft.

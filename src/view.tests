@@ -7,11 +7,11 @@ expect clock(247) == "10:07"
 test "the line shows who waits for water" {
   expect line_table(Game.new(sample_morning)) == """
          Herder  Camels  Claims  Dates  Finds  Done  # watering  . waiting
-      1  You          5            300  400 L  6:11  #
-      2  Amina       18   5/min    300  310 L  6:59   ####....
-      3  Bashir       2   6/min    300   70 L  7:07           ##
-      4  Chadia      12   5/min    300   70 L  7:55             ###.....
-      5  Daoud        8   8/min    300   70 L  8:27                     ###..
+      1  You          5            500  400 L  6:11  #
+      2  Amina       18   5/min    500  310 L  6:59   ###...
+      3  Bashir       2   6/min    500   70 L  7:07         #
+      4  Chadia      12   5/min    500   70 L  7:55          ###...
+      5  Daoud        8   8/min    500   70 L  8:27                ##..
 
     """
 }

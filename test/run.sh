@@ -8,8 +8,8 @@ expect_text() {
 
 # Whole games, in which the player passes and accepts every offer.
 for seed in 1 2 3 4 5 6 7 8 9 10; do
-  printf 'pass\nyes\n%.0s' 1 2 3 4 5 6 7 8 | "$PROGRAM" --seed "$seed" > out
-  expect_text 'Round 8 of 8'
+  printf 'pass\nyes\n%.0s' 1 2 3 4 5 6 | "$PROGRAM" --seed "$seed" > out
+  expect_text 'Round 6 of 6'
   expect_text 'RESULTS'
   if grep '.\{81\}' out; then echo "seed $seed: a line is too wide for a terminal"; exit 1; fi
 done
