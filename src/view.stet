@@ -28,6 +28,8 @@ pub const help = """
     ideas               compare your simple moves
     line                show the line again
     quit                stop bargaining, and see the results
+  In the line, Claims is what a herder says a minute is worth in dates, and
+  Finds is the water in the trough when their herd steps up.
 
   """
 
@@ -163,6 +165,7 @@ pub fn deal_table(game: Game, from: Order, deal: Deal) -> Text {
 
 fn remark(game: Game, herder: Herder, terms: Terms) -> Text {
   mind = game.morning.mind(herder)
+  if terms.minutes_saved == 0 and terms.dates == 0 { return "" }
   if herder == :you {
     gain = mind.gain(terms)
     return if gain == 0 {

@@ -45,3 +45,8 @@ test "the opening has your reason and their stories, but not their reasons" {
   expect text.contains("Amina   \"I have forty wedding guests to feed.\"")
   expect not text.contains("draughts")
 }
+
+test "a deal that doesn't touch you has no remark about you" {
+  deal = Deal.unpaid(swapped(by_name, :chadia, :daoud))
+  expect draft(Game.new(sample_morning), deal).contains("You     6:11            same\n")
+}
