@@ -1,3 +1,4 @@
+import ./results
 import ./samples { by_name, sample_morning }
 
 // With two camels behind your eighteen, Amina offers to pass you as soon as she may speak.
@@ -76,4 +77,40 @@ test "each idea can be typed as it's shown, and is worth what it says" {
     _ = session.respond("{verb} {target}")
     expect worth.to_int() == 3 * session.game.market.minutes_saved(session.draft.order, :you)
   }
+}
+
+table Phrase  | text: Str {
+  swap        | "swap a"
+  swap_others | "swap b d"
+  front       | "move 1"
+  back        | "move me 5"
+  pay         | "pay a 90"
+  overpay     | "pay b 2500"
+  ask         | "ask d 40"
+  offer       | "offer"
+  pass        | "pass"
+  yes         | "yes"
+  no          | "no"
+  counter     | "counter"
+  ideas       | "ideas"
+}
+
+test "whatever is typed, only offer or yes can delay you or cost you dates" (
+  seed: Int,
+  lines: List<(Phrase, Phrase?)>,
+) {
+  var session = Session.new(Morning.from_seed(seed))
+  for (first, second) in lines {
+    if session.is_over() { break }
+    before = session.game.market
+    expect not session.respond("{first.text} {second?.text else ""}").is_empty()
+
+    after = session.game.market
+    if (second else first) is not :offer | :yes {
+      expect after.finish(:you) <= before.finish(:you) and after.purse(:you) >= before.purse(:you)
+    }
+  }
+
+  _ = session.leave()
+  expect results.report(session.game).contains("You leave")
 }
