@@ -11,3 +11,16 @@
 4. The trough never gives more water than it holds.
 5. A computer herder never accepts, or proposes, a deal that leaves it worse off.
 6. Private reasons stay private until the results: a computer herder goes only by its own urgency and by what was said aloud.
+
+## Other rules
+- The trough is full at 6:00, and water that doesn't fit spills. A herd takes 6 minutes to lead up. Its camels then drink 40 litres each, one a minute, and each waits for a whole drink.
+- Urgency is from 1 to 6 dates a minute, and everyone starts with 500 dates.
+- Every morning has a move or swap of yours that gains the camp at least 60 dates in all.
+- In each round you may make one offer, and then one computer herder may. They take turns to speak first, and the floor goes to the first who has a deal.
+- You may offer any order. A computer herder only offers to move or swap itself, and never offers a deal that was refused before.
+- Someone who is sped up and pays nothing isn't asked. You're asked only once every computer herder who could refuse has agreed.
+- A computer herder holds out for a profit that shrinks each round, to one date in the last. "It was close" means that one more date for each minute at stake would have done it.
+- Offers and answers are public, and all four computer herders learn from them. Drafts are private.
+- An offer that doesn't change the line, or that someone can't afford, is rejected and costs no turn.
+- A draft is dropped when the line changes.
+- `quit` or the end of the input stops the bargaining at once. An offer that's waiting isn't accepted.
