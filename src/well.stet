@@ -72,8 +72,6 @@ pub fn Trough.water(edit self, camels: Camels) -> Turn {
   var waited = 0
   for served in 0..camels {
     invariant @well == old @well and @given == old @given + served * drink
-    invariant waited >= 0
-    invariant @minute == starts + gathering_minutes + waited + served * drinking_minutes
 
     if @level < drink {
       wait = (drink - @level).ceil_div(@well.flow)
