@@ -33,6 +33,7 @@ With seed 7, try `swap amina pay amina 160 offer`. She claims that the delay cos
 ## What's only tested
 
 - The exact finishing times that those rules go by, against a minute-by-minute model.
+- Which deals count as sound, and that nobody is asked who needn't be.
 - That the answers which are counted are the ones that were given, and that only typing `offer` or `yes` gives yours.
 - The computer herders' search and learning, and that they can't see your urgency.
 - Reading your commands, and everything that's printed, including the results.
