@@ -1,5 +1,4 @@
 // The rounds of bargaining. In each, you may make one offer, and then one computer herder may.
-import arrays
 import ./guess { Guess }
 import ./line { Herder, Order, computers }
 import ./market { Deal, Flaw, Market }
@@ -130,7 +129,37 @@ fn Game.computer_answer(self, proposal: Proposal, herder: Herder) -> Answer? {
 }
 
 fn Game.answers(self, proposal: Proposal, yours: Answer?) -> [Answer?; 5] {
-  arrays.filled_by(i => if i == 0 { yours } else { @computer_answer(proposal, Herder.all[i]) })
+  claim result[0] == yours
+  claim every herder: Herder {
+    if herder != :you and result[Int(herder)] == :yes {
+      @morning.mind(herder).gain(@market.terms(proposal.deal, herder)) > 0
+    }
+  }
+
+  [
+    yours,
+    @computer_answer(proposal, :amina),
+    @computer_answer(proposal, :bashir),
+    @computer_answer(proposal, :chadia),
+    @computer_answer(proposal, :daoud),
+  ]
+}
+
+fn consents(answers: [Answer?; 5]) -> [Bool; 5] {
+  claim every i in 0..5 { result[i] == (answers[i] == :yes) }
+
+  var agreed = [false; 5]
+  for i, answer in answers { agreed[i] = answer == :yes }
+  agreed
+}
+
+fn Game.learn_from(edit self, deal: Deal, answers: [Answer?; 5]) {
+  claim identical(@market, old @market)
+
+  for herder in Herder.all {
+    answer = answers[Int(herder)] else continue
+    @guesses[Int(herder)].learn(@market.terms(deal, herder), @round, answer is :yes)
+  }
 }
 
 // Collects the answers, lets the camp learn from them, and settles the deal if it has its consents.
@@ -138,12 +167,9 @@ fn Game.hear(edit self, proposal: Proposal, yours: Answer?) {
   claim yours == :yes or spares_you(old @market, @market)
 
   answers = @answers(proposal, yours)
-  for herder in Herder.all {
-    answer = answers[Int(herder)] else continue
-    @guesses[Int(herder)].learn(@market.terms(proposal.deal, herder), @round, answer is :yes)
-  }
+  @learn_from(proposal.deal, answers)
 
   order_before = @market.order
-  is_settled = @market.settle(proposal.deal, arrays.map(answers, answer => answer == :yes))
+  is_settled = @market.settle(proposal.deal, consents(answers))
   @hearings.push(Hearing { round: @round, proposal, order_before, answers, is_settled })
 }
