@@ -171,5 +171,14 @@ fn Game.hear(edit self, proposal: Proposal, yours: Answer?) {
 
   order_before = @market.order
   is_settled = @market.settle(proposal.deal, consents(answers))
+
+  // A herder who agreed gains by their own reckoning, and any other is no later and no poorer.
+  prove every herder: Herder {
+    herder == :you or @fortune(herder) >= (old self).fortune(herder)
+  } by {
+    cases is_settled
+    cases herder
+  }
+
   @hearings.push(Hearing { round: @round, proposal, order_before, answers, is_settled })
 }
