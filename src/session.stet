@@ -76,7 +76,6 @@ fn Session.edited(self, edits: [Edit]) -> Deal? {
 // Makes the move, and reports all that follows from it.
 fn Session.play(edit self, move: Move) -> Text {
   heard = @game.hearings.size
-  order = @game.market.order
   @game.play(move) catch e {
     return match e {
       market.Flaw(flaw) => view.flaw(flaw)
@@ -101,7 +100,8 @@ fn Session.play(edit self, move: Move) -> Text {
     report.add("\nThe others have nothing to offer this round.\n")
   }
 
-  if @game.market.order != order {
+  // Comparing orders wouldn't do, since a second bargain can put the line back as it was.
+  if @game.hearings[heard..].any(hearing => hearing.is_settled) {
     // The draft's payments were meant for the old line.
     @draft = Deal.unpaid(@game.market.order)
     if not @is_over() { report.add("\n" + view.line_table(@game)) }

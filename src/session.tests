@@ -39,6 +39,29 @@ test "a refused draft is kept for haggling, and a settled one is cleared" {
   expect session.draft == Deal.unpaid(session.game.market.order)
 }
 
+test "a computer herder's bargain drops your draft, and the new line is shown" {
+  // Amina needs your yes only if you're in her way.
+  is_asked = each(false, true)
+  var session = if is_asked { blocking_amina() } else { Session.new(sample_morning) }
+  _ = session.respond("swap d pay d 9")
+  var reply = session.respond("pass")
+  if is_asked { reply = session.respond("yes") }
+
+  expect session.game.market.order != by_name
+  expect session.draft == Deal.unpaid(session.game.market.order)
+  expect reply.contains(view.line_table(session.game))
+}
+
+test "a settled draft is dropped even if the next bargain puts the line back" {
+  var session = Session.new(Morning.from_seed(45))
+  reply = session.respond("swap a c pay a 100 offer")
+  expect session.game.hearings.map(hearing => hearing.is_settled) == [true, true]
+  expect session.game.market.order == session.game.morning.order
+
+  expect reply.contains(view.line_table(session.game))
+  expect session.respond("offer").starts_with("An offer has to change the line.")
+}
+
 test "a line that can't be obeyed says why, and changes nothing" {
   (typed, reply) = each(
     ("offer", "An offer has to change the line."),
