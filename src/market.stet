@@ -17,6 +17,14 @@ pub fn Deal.unpaid(order: Order) -> Deal { Deal { order, dates: [0; 5] } }
 // take more dates than there are.
 pub fn Deal.with_payment(self, herder: Herder, dates: Int, banker: Herder) -> Deal? {
   require herder != banker
+  claim if result is some(changed) {
+    changed.order == @order
+      and changed.dates[Int(herder)] == dates
+      and changed.dates.sum() == @dates.sum()
+      and every other: Herder {
+        other == herder or other == banker or changed.dates[Int(other)] == @dates[Int(other)]
+      }
+  }
 
   var deal = self
   deal.dates[Int(herder)] = try Payment.of(dates)
@@ -55,7 +63,16 @@ pub fn Market.terms(self, deal: Deal, herder: Herder) -> Terms {
   Terms { minutes_saved: @minutes_saved(deal.order, herder), dates: deal.dates[Int(herder)] }
 }
 
+// A sound deal changes the line, balances, and takes no more from anyone than they have.
+pub spec fn Market.is_sound(self, deal: Deal) -> Bool {
+  deal.order != @order
+    and deal.dates.sum() == 0
+    and every i in 0..5 { -deal.dates[i] <= @purses[i] }
+}
+
 pub fn Market.flaw(self, deal: Deal) -> Flaw? {
+  claim (result is none) == @is_sound(deal)
+
   if deal.order == @order { return :same_order }
   if deal.dates.sum(paid => Int(paid)) != 0 { return :unbalanced }
   for herder in Herder.all {
@@ -67,6 +84,9 @@ pub fn Market.flaw(self, deal: Deal) -> Flaw? {
 
 // This goes by finishing time and not by place, since a herder who stays put can still be delayed.
 pub fn Market.needs_consent(self, deal: Deal, herder: Herder) -> Bool {
+  claim result
+    == (@camp.finish(deal.order, herder) > @finish(herder) or deal.dates[Int(herder)] < 0)
+
   @minutes_saved(deal.order, herder) < 0 or deal.dates[Int(herder)] < 0
 }
 

@@ -61,3 +61,26 @@ pub fn Mind.answer(self, terms: Terms, round: Round) -> Answer {
   shortfall = @price(terms.minutes_saved, round) - terms.dates
   if shortfall <= 0 { :yes } else if shortfall <= terms.minutes_saved.abs() { :nearly } else { :no }
 }
+
+// A refusal is called close exactly when one more date for each minute would have won a yes.
+pub proof fn close_means_a_date_a_minute(mind: Mind, minutes_saved: i32, dates: i32, round: Round) {
+  spec answer = mind.answer(Terms { minutes_saved, dates }, round)
+  spec sweeter = Terms { minutes_saved, dates: dates + Int(minutes_saved).abs() }
+  claim (answer is :nearly) == (answer is not :yes and mind.answer(sweeter, round) is :yes)
+}
+
+// What a herder would accept in one round, it accepts in any later one, and in the last it takes
+// any gain at all.
+pub proof fn herders_give_way(
+  mind: Mind,
+  minutes_saved: i32,
+  dates: i32,
+  round: Round,
+  later: Round,
+) {
+  require round <= later
+
+  spec terms = Terms { minutes_saved, dates }
+  claim if mind.answer(terms, round) is :yes { mind.answer(terms, later) is :yes }
+  claim (mind.answer(terms, rounds) is :yes) == (mind.urgency * minutes_saved + dates > 0)
+}
