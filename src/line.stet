@@ -71,6 +71,12 @@ pub fn Camp.turns(self, order: Order) -> [Turn; 5] {
       <= @well.capacity + @well.flow * result[Int(order[place])].finishes
   }
 
+  // The first herd starts at dawn, and each of the others as soon as the one ahead has finished.
+  claim result[Int(order[0])].starts == 0
+  claim every place in 1..5 {
+    result[Int(order[place])].starts == result[Int(order[place - 1])].finishes
+  }
+
   var trough = Trough.at_dawn(@well)
   var turns = [Turn { starts: 0, found: 0, waited: 0, finishes: 0 }; 5]
   for herder in order { turns[Int(herder)] = trough.water(@camels[Int(herder)]) }

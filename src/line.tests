@@ -1,3 +1,4 @@
+import ./model { finishing_times }
 import ./samples { by_name, camp }
 
 fn finishes(order: Order) -> List<Int> { camp.turns(order).map(turn => turn.finishes) }
@@ -31,4 +32,11 @@ test "a move leaves the others in their order" {
   order = moved(by_name, herder, to)
   expect order[to] == herder
   expect order.filter(other => other != herder) == by_name.filter(other => other != herder)
+}
+
+test "each herder finishes when the model says, in any order" (any_camp: Camp) {
+  for order in all_orders() {
+    expect Herder.all.map(herder => any_camp.finish(order, herder))
+      == finishing_times(any_camp, order)
+  }
 }

@@ -1,3 +1,5 @@
+import ./model { finishes_by_minutes }
+
 const slow_well = Well { capacity: 400, flow: 10 }
 
 test "a small herd at a full trough doesn't wait" {
@@ -11,29 +13,6 @@ test "a big herd drains the trough and leaves the next one waiting" {
   var trough = Trough.at_dawn(slow_well)
   expect trough.water(20) == Turn { starts: 0, found: 400, waited: 21, finishes: 47 }
   expect trough.water(5) == Turn { starts: 47, found: 70, waited: 9, finishes: 67 }
-}
-
-// Goes through the morning a minute at a time, and returns when each herd finishes.
-fn finishes_by_minutes(well: Well, herds: [Camels]) -> List<Int> {
-  var level: Int = well.capacity, minute = 0, finishes = List<Int>()
-  for camels in herds {
-    var gathering = 6, thirsty: Int = camels
-    while thirsty > 0 {
-      if gathering > 0 {
-        gathering -= 1
-      } else if level >= 40 {
-        level -= 40
-        thirsty -= 1
-      }
-
-      level = min(level + well.flow, well.capacity)
-      minute += 1
-    }
-
-    finishes.push(minute)
-  }
-
-  finishes
 }
 
 test "matches a minute-by-minute model" (well: Well, herds: [Camels; 5]) {

@@ -1,0 +1,34 @@
+// A slow, plain way to work out finishing times. It checks the real code, so it calls none of it.
+import ./line { Camp, Order }
+import ./well { Camels, Well }
+
+// Goes through the morning a minute at a time, and returns when each herd finishes.
+pub fn finishes_by_minutes(well: Well, herds: [Camels]) -> List<Int> {
+  var level: Int = well.capacity, minute = 0, finishes = List<Int>()
+  for camels in herds {
+    var gathering = 6, thirsty: Int = camels
+    while thirsty > 0 {
+      if gathering > 0 {
+        gathering -= 1
+      } else if level >= 40 {
+        level -= 40
+        thirsty -= 1
+      }
+
+      level = min(level + well.flow, well.capacity)
+      minute += 1
+    }
+
+    finishes.push(minute)
+  }
+
+  finishes
+}
+
+// When each herder finishes, indexed by herder.
+pub fn finishing_times(camp: Camp, order: Order) -> [Int; 5] {
+  by_place = finishes_by_minutes(camp.well, order.map(herder => camp.camels[Int(herder)]))
+  var times = [0; 5]
+  for place, herder in order { times[Int(herder)] = by_place[place] }
+  times
+}
