@@ -96,6 +96,18 @@ fn Game.give_floor_to_computers(edit self) {
 
 // The computer herders take turns to speak first, and the floor goes to the first who has a deal.
 fn Game.next_proposal(self) -> Proposal? {
+  // A computer herder only proposes a sound deal that leaves it better off.
+  claim if result is some(Proposal { proposer, deal }) {
+    proposer != :you
+      and @market.is_sound(deal)
+      and @morning.mind(proposer).gain(@market.terms(deal, proposer)) > 0
+  }
+
+  // It never proposes one that was refused before.
+  claim if result is some(proposal) {
+    every past in @hearings { past.is_settled or past.proposal.deal != proposal.deal }
+  }
+
   refused = @hearings.filter(past => not past.is_settled).map(past => past.proposal.deal)
   for wait in 0..computers.size {
     herder = computers[(@round - 1 + wait) % computers.size]

@@ -39,6 +39,10 @@ fn Searcher.prospect(self, market: Market, deal: Deal) -> F64 {
 
 // Returns the most promising deal that moves the searcher, and that hasn't been refused before.
 pub fn Searcher.best_deal(self, market: Market, refused: [Deal]) -> Deal? {
+  claim if result is some(deal) {
+    market.is_sound(deal) and @mind.gain(market.terms(deal, @herder)) > 0 and not refused.has(deal)
+  }
+
   var candidates = List<Deal>()
   for order in nearby_orders(market.order, @herder) {
     for confidence in confidences {
