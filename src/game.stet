@@ -46,6 +46,13 @@ spec fn spares_you(before: Market, after: Market) -> Bool {
   after.finish(:you) <= before.finish(:you) and after.purse(:you) >= before.purse(:you)
 }
 
+// The deal is sound, you may refuse it, and every computer herder who has a say agrees to it.
+spec fn Game.hangs_on_you(self, proposal: Proposal) -> Bool {
+  @market.is_sound(proposal.deal)
+    and @market.needs_consent(proposal.deal, :you)
+    and every herder in computers { @computer_answer(proposal, herder) is none | some(:yes) }
+}
+
 pub fn Game.new(morning: Morning) -> Game {
   var guesses = [Guess.of_stranger(); 5]
   for herder in computers {
@@ -60,6 +67,20 @@ pub fn Game.play(edit self, move: Move) {
   // Only your own offer or your acceptance can make you later or poorer.
   claim move is :offer(_) | :accept or spares_you(old @market, @market)
   claim if fails { identical(self, old self) }
+
+  // You're only asked when your answer decides the matter.
+  claim if succeeds and @stage is :awaiting_answer(proposal) { @hangs_on_you(proposal) }
+
+  // Your yes then carries out that very deal and nothing more, and any other move changes nothing.
+  claim if old @stage is :awaiting_answer(proposal) and (old self).hangs_on_you(proposal) {
+    if move is :accept {
+      @market.order == proposal.deal.order and every i in 0..5 {
+        @market.purses[i] == (old @market).purses[i] + proposal.deal.dates[i]
+      }
+    } else {
+      @market == old @market
+    }
+  }
 
   match (copy @stage, move) {
     (_, :leave) => @stage = :over
@@ -78,7 +99,9 @@ pub fn Game.play(edit self, move: Move) {
 }
 
 fn Game.give_floor_to_computers(edit self) {
+  proved require @stage is :your_turn
   claim spares_you(old @market, @market)
+  claim if @stage is :awaiting_answer(proposal) { @hangs_on_you(proposal) }
 
   if @next_proposal() is some(proposal) {
     // You're only troubled for an answer if it would decide the matter.
