@@ -1,7 +1,7 @@
 // The rounds of bargaining. In each, you may make one offer, and then one computer herder may.
 import ./guess { Guess }
 import ./line { Herder, Order, computers }
-import ./market { Deal, Flaw, Market }
+import ./market { Deal, Flaw, Market, starting_purse }
 import ./mind { Answer, Round, rounds }
 import ./morning { Morning }
 import ./search { Searcher }
@@ -38,6 +38,29 @@ pub type Game {
     }
   }
 
+  // The results are worked out from the morning and the hearings, so those have to tell it all.
+  claim @market.camp == @morning.camp
+  claim every herder: Herder {
+    @market.purse(herder) == starting_purse + net_dates(@hearings, herder)
+  }
+  claim @market.order == order_after(@morning.order, @hearings)
+  claim every i, hearing in @hearings {
+    hearing.order_before == order_after(@morning.order, @hearings[..i])
+  }
+
+spec fn net_dates(hearings: [Hearing], herder: Herder) -> Int {
+  hearings.sum(hearing => if hearing.is_settled {
+    hearing.proposal.deal.dates[Int(herder)]
+  } else {
+    0
+  })
+}
+
+spec fn order_after(original: Order, hearings: [Hearing]) -> Order {
+  latest = hearings.last() else return original
+  if latest.is_settled { latest.proposal.deal.order } else { latest.order_before }
+}
+
 spec fn Game.fortune(self, herder: Herder) -> Int {
   @market.purse(herder) - @morning.minds[Int(herder)].urgency * @market.finish(herder)
 }
@@ -67,6 +90,12 @@ pub fn Game.play(edit self, move: Move) {
   // Only your own offer or your acceptance can make you later or poorer.
   claim move is :offer(_) | :accept or spares_you(old @market, @market)
   claim if fails { identical(self, old self) }
+
+  // Your offer costs you no more time and no more dates than it says.
+  claim if move is :offer(deal) and not spares_you(old @market, @market) {
+    @market.finish(:you) <= @market.camp.finish(deal.order, :you)
+      and @market.purse(:you) >= (old @market).purse(:you) + deal.dates[Int(Herder.you)]
+  }
 
   // You're only asked when your answer decides the matter.
   claim if succeeds and @stage is :awaiting_answer(proposal) { @hangs_on_you(proposal) }
