@@ -65,7 +65,7 @@ spec fn Game.fortune(self, herder: Herder) -> Int {
   @market.purse(herder) - @morning.minds[Int(herder)].urgency * @market.finish(herder)
 }
 
-spec fn spares_you(before: Market, after: Market) -> Bool {
+pub spec fn spares_you(before: Market, after: Market) -> Bool {
   after.finish(:you) <= before.finish(:you) and after.purse(:you) >= before.purse(:you)
 }
 

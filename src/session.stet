@@ -1,6 +1,6 @@
 // Turns each line that the player types into moves, and returns what to print.
-import ./command { Edit, Word }
-import ./game { Game, Move }
+import ./command { Command, Edit, Word }
+import ./game { Game, Move, spares_you }
 import ./line { moved, swapped }
 import ./market { Deal }
 import ./morning { Morning }
@@ -14,7 +14,13 @@ pub fn Session.new(morning: Morning) -> Session {
 
 pub fn Session.is_over(self) -> Bool { @game.stage is :over }
 
+spec fn gives_consent(parsed: Command) -> Bool { parsed is :word(:yes) | :draft(_, true) }
+
 pub fn Session.respond(edit self, typed: Str) -> Text {
+  // Only a line that's read as yes or as an offer can make you later or poorer.
+  claim spares_you(old @game.market, @game.market)
+    or (command.parse(typed) returns meant and gives_consent(meant))
+
   parsed = command.parse(typed) catch mistake { return "{mistake.message}\n" }
   match parsed {
     :blank => view.prompt(@game)
@@ -75,6 +81,13 @@ fn Session.edited(self, edits: [Edit]) -> Deal? {
 
 // Makes the move, and reports all that follows from it.
 fn Session.play(edit self, move: Move) -> Text {
+  claim move is :offer(_) | :accept or spares_you(old @game.market, @game.market)
+
+  // An offer that now awaits your answer is shown, and against the line that it would change.
+  claim if old @game.stage is :your_turn and @game.stage is :awaiting_answer(waiting) {
+    result.contains(view.proposal(@game, @game.market.order, waiting))
+  }
+
   heard = @game.hearings.size
   @game.play(move) catch e {
     return match e {
