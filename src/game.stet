@@ -77,6 +77,12 @@ spec fn Game.hangs_on_you(self, proposal: Proposal) -> Bool {
 }
 
 pub fn Game.new(morning: Morning) -> Game {
+  // The camp starts out knowing each computer herder's claim, and nothing about you.
+  claim identical(result.guesses[Int(Herder.you)], Guess.of_stranger())
+  claim every herder in computers {
+    identical(result.guesses[Int(herder)], Guess.from_claim(morning.mind(herder).claimed_urgency()))
+  }
+
   var guesses = [Guess.of_stranger(); 5]
   for herder in computers {
     guesses[Int(herder)] = Guess.from_claim(morning.mind(herder).claimed_urgency())
@@ -158,6 +164,13 @@ fn Game.next_proposal(self) -> Proposal? {
   // It never proposes one that was refused before.
   claim if result is some(proposal) {
     every past in @hearings { past.is_settled or past.proposal.deal != proposal.deal }
+  }
+
+  // It searches with its own mind, and knows the others only by the camp's guesses.
+  claim before Searcher.best_deal(asker, _, _) {
+    asker.herder != :you
+      and asker.mind == @morning.mind(asker.herder)
+      and identical(asker.guesses, @guesses[..])
   }
 
   refused = @hearings.filter(past => not past.is_settled).map(past => past.proposal.deal)
