@@ -1,5 +1,6 @@
 import ./line { moved, nearby_orders, swapped }
-import ./mind { Mind }
+import ./mind { Mind, Terms }
+import ./model { finishing_times }
 import ./samples { by_name, sample_morning }
 
 // You let Amina go first. That saves her 8 minutes, which are worth 16 dates.
@@ -108,4 +109,116 @@ test "the hearings account for every change, and each settled one had its consen
   }
 
   expect game.market.order == order and game.market.purses == purses
+}
+
+// Runs the rounds as NOTES.md describes them, without Game. The herders' searching, answering and
+// learning are the real ones, which have tests of their own.
+type Referee {
+  morning: Morning,
+  market: Market,
+  guesses: List<Guess>,
+  hearings: List<Hearing> = [],
+  refused: List<Deal> = [],
+}
+
+fn Referee.new(morning: Morning) -> Referee {
+  var guesses = morning.minds.map(mind => Guess.from_claim(mind.urgency + mind.bluff))
+  guesses[0] = Guess.of_stranger()
+  Referee { morning, market: Market.open(morning.camp, morning.order), guesses }
+}
+
+fn Referee.terms(self, deal: Deal) -> List<Terms> {
+  before = finishing_times(@morning.camp, @market.order)
+  after = finishing_times(@morning.camp, deal.order)
+  List.filled_by(5, i => Terms { minutes_saved: before[i] - after[i], dates: deal.dates[i] })
+}
+
+table speaking_order(round: Round) -> [Herder; 4] {
+  1 or 5 => [:amina, :bashir, :chadia, :daoud]
+  2 or 6 => [:bashir, :chadia, :daoud, :amina]
+  3      => [:chadia, :daoud, :amina, :bashir]
+  4      => [:daoud, :amina, :bashir, :chadia]
+}
+
+fn Referee.proposal(self, round: Round) -> Proposal? {
+  for herder in speaking_order(round) {
+    searcher = Searcher { herder, mind: @morning.minds[Int(herder)], round, guesses: @guesses }
+    deal = searcher.best_deal(@market, @refused) else continue
+    return Proposal { proposer: herder, deal }
+  }
+
+  none
+}
+
+// Returns whether you had a say. If so, your answer was `yours`.
+fn Referee.hear(edit self, round: Round, proposal: Proposal, yours: Answer) -> Bool {
+  terms = @terms(proposal.deal)
+  var answers: [Answer?; 5] = [none; 5], is_settled = true
+  for i in reverse 0..5 {  // You come last.
+    is_proposer = i == Int(proposal.proposer)
+    may_refuse = terms[i].minutes_saved < 0 or terms[i].dates < 0
+    is_asked = may_refuse and (i > 0 or is_settled)
+    if not is_proposer and not is_asked { continue }
+
+    answer = if i == 0 { yours } else { @morning.minds[i].answer(terms[i], round) }
+    answers[i] = answer
+    @guesses[i].learn(terms[i], round, agreed: answer is :yes)
+    if answer is not :yes { is_settled = false }
+  }
+
+  @hearings.push(Hearing { round, proposal, order_before: @market.order, answers, is_settled })
+  if is_settled {
+    expect @market.settle(proposal.deal, [true; 5])
+  } else {
+    @refused.push(proposal.deal)
+  }
+
+  answers[0] is not none
+}
+
+// Plays a whole game beside the referee, and expects them to agree after every round.
+fn refereed(morning: Morning, turns: [Turn; rounds]) -> Game {
+  var game = Game.new(morning), referee = Referee.new(morning)
+  for round in 1..=rounds {
+    expect game.round == round and game.stage is :your_turn
+    turn = turns[round - 1]
+    move = offer_for(game, turn)
+    game.play(move)
+    if move is :offer(deal) {
+      _ = referee.hear(round, Proposal { proposer: :you, deal }, :yes)
+    }
+
+    if referee.proposal(round) is some(proposal)
+        and referee.hear(round, proposal, if turn.accepts { :yes } else { :no }) {
+      expect game.stage == :awaiting_answer(proposal)
+      game.play(if turn.accepts { :accept } else { :refuse })
+    }
+
+    expect game.hearings == referee.hearings
+    expect game.market == referee.market
+    expect game.guesses == referee.guesses
+  }
+
+  expect game.stage is :over
+  game
+}
+
+test "a game goes as the referee says" (seed: Int, turns: [Turn; rounds]) {
+  _ = refereed(Morning.from_seed(seed), turns)
+}
+
+test "the referee agrees in games that have every kind of ending to a late proposal" {
+  var late = List<Hearing>()
+  for seed in 0..20 {
+    turn = Turn { mover: :you, to: seed % 5, rate: seed % 7, accepts: seed % 2 == 0 }
+    game = refereed(Morning.from_seed(seed), [turn; rounds])
+    late += game.hearings.filter(past => past.round > 1 and past.proposal.proposer != :you)
+  }
+
+  expect late.any(past => past.answers[0] == :yes)
+  expect late.any(past => past.answers[0] == :no)
+  expect late.any(past => past.answers[0] is none and past.is_settled)
+
+  // You would have paid, but someone else refused first.
+  expect late.any(past => past.answers[0] is none and past.proposal.deal.dates[0] < 0)
 }
