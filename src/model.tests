@@ -1,4 +1,5 @@
-// A slow, plain way to work out finishing times. It checks the real code, so it calls none of it.
+// Slow, plain ways to work out and write what the game shows. They check the real code, so they
+// call none of it.
 import ./line { Camp, Order }
 import ./well { Camels, Well }
 
@@ -31,4 +32,21 @@ pub fn finishing_times(camp: Camp, order: Order) -> [Int; 5] {
   var times = [0; 5]
   for place, herder in order { times[Int(herder)] = by_place[place] }
   times
+}
+
+pub fn time_of_day(minute: Int) -> Text { "{6 + minute / 60}:{minute % 60 / 10}{minute % 10}" }
+
+pub fn with_sign(number: Int) -> Text { "{if number > 0 { "+" } else { "" }}{number}" }
+
+pub fn change(before: Int, after: Int) -> Text {
+  if after < before { return "{before - after} min earlier" }
+  if after > before { "{after - before} min later" } else { "same" }
+}
+
+// Leaves one space between words, and no blank lines, so that tables compare whatever their layout.
+pub fn squeezed(text: Str) -> Text {
+  text.lines()
+    .filter(row => not row.is_blank())
+    .map(row => "{row.words().list().join(" ")}\n")
+    .join("")
 }

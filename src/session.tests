@@ -1,3 +1,7 @@
+import ./game { Hearing, Proposal }
+import ./line { Herder, Order, Place, computers }
+import ./mind { Bluff, Mind, Urgency, rounds }
+import ./model { finishing_times, squeezed, time_of_day, with_sign }
 import ./results
 import ./samples { by_name, sample_morning }
 
@@ -136,4 +140,152 @@ test "whatever is typed, only offer or yes can delay you or cost you dates" (
 
   _ = session.leave()
   expect results.report(session.game).contains("You leave")
+}
+
+type Rate = Int where 0 <= it <= 10
+type Reply = yes | no | counter
+data Turn { mover: Herder, to: Place, rate: Rate, offers: Bool, reply: Reply }
+
+// Moves someone, pays for each delay at one rate, and asks a date for each minute that's saved.
+fn draft_for(game: Game, turn: Turn) -> Text {
+  var typed = "move {turn.mover.name} {turn.to + 1}"
+  for herder in computers {
+    saved = game.market.minutes_saved(moved(game.market.order, turn.mover, turn.to), herder)
+    if saved < 0 { typed.add(" pay {herder.name} {-saved * turn.rate}") }
+    if saved > 0 { typed.add(" ask {herder.name} {saved}") }
+  }
+
+  typed
+}
+
+// What a player types in all six rounds, looking around before each decision.
+fn whole_game(morning: Morning, turns: [Turn; rounds]) -> List<Text> {
+  var session = Session.new(morning), lines = List<Text>()
+  for turn in turns {
+    drafted = draft_for(session.game, turn)
+    _ = session.respond(drafted)
+    can_offer = session.game.market.flaw(session.draft) is none
+    decision = if turn.offers and can_offer { "offer" } else { "pass" }
+    _ = session.respond(decision)
+    lines += ["line", "ideas", drafted, decision]
+
+    if session.game.stage is :awaiting_answer(_) {
+      _ = session.respond(turn.reply.name)
+      lines += ["line", "ideas", turn.reply.name]
+    }
+  }
+
+  expect session.is_over()
+  lines
+}
+
+fn expected_offer(morning: Morning, from: Order, proposal: Proposal) -> Text {
+  before = finishing_times(morning.camp, from)
+  after = finishing_times(morning.camp, proposal.deal.order)
+  var text = if proposal.proposer == :you {
+    "You offer"
+  } else {
+    "{proposal.proposer.title} offers"
+  }
+
+  text.add(":\nHerder Done Change Dates\n")
+  for place, herder in proposal.deal.order {
+    i = Int(herder)
+    Mind { urgency, bluff } = morning.minds[i]
+    (delay, dates) = (after[i] - before[i], proposal.deal.dates[i])
+    text.add(
+      "{place + 1} {herder.title} {time_of_day(after[i])} {model.change(before[i], after[i])}"
+    )
+    if dates != 0 { text.add(" {with_sign(dates)}") }
+
+    if herder != :you and delay > 0 {
+      text.add(" claims that the delay costs {(urgency + bluff) * delay}")
+    } else if herder == :you and (delay, dates) != (0, 0) {
+      gain = dates - urgency * delay
+      if gain > 0 { text.add(" you gain {gain} in all") }
+      if gain < 0 { text.add(" you LOSE {-gain} in all") }
+      if gain == 0 { text.add(" you break even") }
+    }
+
+    text.add("\n")
+  }
+
+  text
+}
+
+fn expected_verdict(hearing: Hearing) -> Text {
+  var text = ""
+  for herder in computers.filter(other => other != hearing.proposal.proposer) {
+    answer = hearing.answers[Int(herder)]
+    if answer == :yes { text.add("{herder.title} agrees.\n") }
+    if answer == :nearly {
+      text.add("{herder.title} hesitates, and refuses. It was close.\n")
+    }
+
+    if answer == :no { text.add("{herder.title} refuses flatly.\n") }
+  }
+
+  text + if hearing.is_settled { "The bargain is struck.\n" } else { "No deal.\n" }
+}
+
+// All that should be printed for the move that took the game from `before` to `after`.
+fn expected_report(before: Game, after: Game) -> Text {
+  var text = "", order = before.market.order
+  news = after.hearings[before.hearings.size..]
+  for hearing in news {
+    if before.stage is :your_turn {
+      text += expected_offer(after.morning, order, hearing.proposal)
+    }
+
+    text += expected_verdict(hearing)
+    if hearing.is_settled { order = hearing.proposal.deal.order }
+  }
+
+  if after.stage is :awaiting_answer(proposal) {
+    text += expected_offer(after.morning, order, proposal)
+  } else if news.all(hearing => hearing.proposal.proposer == :you) {
+    text += "The others have nothing to offer this round.\n"
+  }
+
+  if text.contains("struck") and after.stage is not :over {
+    text += squeezed(view.line_table(after))
+  }
+
+  guess = after.guesses[0].urgency().to_fixed(1)
+  text + match after.stage {
+    :your_turn =>
+      "Round {after.round} of 6. They guess that your minute is worth {guess}. Your move?\n"
+    :awaiting_answer(_) => if after.round == 6 { "Yes or no?\n" } else { "Yes, no or counter?\n" }
+    :over => ""
+  }
+}
+
+test "each offer and answer is shown once, with the minutes and dates that were at stake" (
+  seed: Int,
+  turns: [Turn; rounds],
+) {
+  morning = Morning.from_seed(seed)
+  var session = Session.new(morning)
+  for typed in whole_game(morning, turns) {
+    before = session
+    reply = session.respond(typed)
+    if typed is "offer" | "pass" | "yes" | "no" | "counter" {
+      var expected = expected_report(before.game, session.game)
+      if typed == "counter"
+          and before.game.round < 6
+          and before.game.stage is :awaiting_answer(refused) {
+        expected += squeezed(view.draft(session.game, refused.deal))
+      }
+
+      expect squeezed(reply) == expected
+    } else {
+      expect session.game == before.game
+    }
+
+    // What you offer is the draft, on the terms that the draft showed.
+    if typed == "offer" {
+      expect session.game.hearings[before.game.hearings.size].proposal.deal == before.draft
+      expect reply.lines()[2..8] == view.draft(before.game, before.draft).lines()[1..7]
+    }
+  }
 }
