@@ -289,3 +289,48 @@ test "each offer and answer is shown once, with the minutes and dates that were 
     }
   }
 }
+
+test "until a herder acts on its urgency, neither you nor the camp can tell it from a bluff" (
+  seed: Int,
+  turns: [Turn; rounds],
+) {
+  morning = Morning.from_seed(seed)
+  lines = whole_game(morning, turns)
+  for herder in computers {
+    for bluff in 1..=4 {
+      urgency = Urgency.of(morning.mind(herder).claimed_urgency() - bluff) else continue
+      if bluff == morning.mind(herder).bluff { continue }
+      var twin = copy morning
+      twin.minds[Int(herder)] = Mind { urgency, bluff }
+      compare_until_the_talk_differs(morning, twin, lines)
+    }
+  }
+}
+
+fn compare_until_the_talk_differs(morning: Morning, twin: Morning, lines: [Text]) {
+  var one = Session.new(morning), other = Session.new(twin)
+  expect view.opening(one.game, 1) == view.opening(other.game, 1)
+  for typed in lines {
+    (reply, other_reply) = (one.respond(typed), other.respond(typed))
+    if one.game.hearings != other.game.hearings or one.game.stage != other.game.stage { return }
+    expect reply == other_reply
+    expect one.game.guesses == other.game.guesses
+  }
+}
+
+test "whatever you offer and answer, the camp acts the same for any urgency of yours" (
+  seed: Int,
+  turns: [Turn; rounds],
+  yours: Mind,
+) {
+  morning = Morning.from_seed(seed)
+  var twin = copy morning
+  twin.minds[0] = yours
+
+  var one = Session.new(morning), other = Session.new(twin)
+  for typed in whole_game(morning, turns) {
+    _ = one.respond(typed)
+    _ = other.respond(typed)
+    expect one.game.hearings == other.game.hearings and one.game.guesses == other.game.guesses
+  }
+}
