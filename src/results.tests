@@ -1,5 +1,6 @@
 import ./line { swapped }
 import ./market { Deal }
+import ./model { change, finishing_times, squeezed, time_of_day, with_sign }
 import ./samples { by_name, sample_morning }
 
 // You trade places with Bashir for this many dates, and stop once the others have had their turn.
@@ -63,4 +64,75 @@ test "a later bargain shows its own gain, and the running total against the orig
   rows = bargain_table(sample_morning, bargain, [130, 70, -200, 0, 0]).lines().map(row => "{row}")
   expect rows[1] == "  1  Bashir      7:07  6:08  59 min earlier       -200       +95          0"
   expect rows[2] == "  2  You         6:11  6:19     8 min later       +130      +106        +74"
+}
+
+// Passes every turn, and answers each round's offer as told.
+fn played_out(morning: Morning, accepts: [Bool; 6]) -> Game {
+  var game = Game.new(morning)
+  for accept in accepts {
+    game.play(:pass)
+    if game.stage is :awaiting_answer(_) {
+      game.play(if accept { :accept } else { :refuse })
+    }
+  }
+
+  game
+}
+
+// Adds up each herder's gain a bargain at a time, and expects the report to agree at each.
+fn check_bargains(game: Game, text: Str) -> [Int; 5] {
+  original = finishing_times(game.morning.camp, game.morning.order)
+  var before = original, dates = [0; 5], gains = [0; 5], count = 0
+  for hearing in game.hearings {
+    if not hearing.is_settled { continue }
+    count += 1
+    deal = hearing.proposal.deal
+    after = finishing_times(game.morning.camp, deal.order)
+    proposer = hearing.proposal.proposer.title
+    var expected = "Bargain {count}, offered by {proposer} in round {hearing.round}:\n"
+    expected.add("Herder Original Now Change Net dates Net gain This deal\n")
+    for place, herder in deal.order {
+      i = Int(herder)
+      this_deal = (before[i] - after[i]) * game.morning.minds[i].urgency + deal.dates[i]
+      dates[i] += deal.dates[i]
+      gains[i] += this_deal
+      expected.add("{place + 1} {herder.title} {time_of_day(original[i])} {time_of_day(after[i])} ")
+      expected.add("{change(original[i], after[i])} {with_sign(dates[i])} ")
+      expected.add("{with_sign(gains[i])} {with_sign(this_deal)}\n")
+    }
+
+    expect text.contains(expected)
+    before = after
+  }
+
+  expect text.count("Bargain ") == count
+  expect text.contains("No bargain was struck") == (count == 0)
+  gains
+}
+
+test "the results add up every bargain, and rank everyone by the total" (
+  seed: Int,
+  accepts: [Bool; 6],
+) {
+  game = played_out(Morning.from_seed(seed), accepts)
+  text = squeezed(report(game))
+  gains = check_bargains(game, text)
+
+  rows = squeezed(standings(game))
+  for rank, herder in Herder.all.sorted_by(herder => -gains[Int(herder)]) {
+    expect rows.lines()[2 + rank].starts_with("{herder.title} {with_sign(gains[Int(herder)])} ")
+  }
+
+  expect text.contains("Together you gained {gains.sum()} of")
+    or text.contains("Together you gained {gains.sum()},")
+  ahead = gains.count(other => other > gains[0])
+  expect text.ends_with("Nobody bargained better!\n") == (gains[0] > 0 and ahead == 0)
+  expect text.ends_with("{ahead} of the others did better.\n") == (gains[0] > 0 and ahead > 0)
+}
+
+test "a line that was the best already is said to be" {
+  morning = Morning { ..sample_morning, order: [:bashir, :daoud, :you, :amina, :chadia] }
+  text = report(played_out(morning, [false; 6]))
+  expect text.contains("No bargain was struck, so it stands.\n")
+  expect text.contains("Together you gained 0, and no line could have done better.\n")
 }
