@@ -3,6 +3,8 @@ fn drafting(take change: Edit) -> Command { :draft([change], then_offer: false) 
 expect parse("  ") == :blank
 expect parse("PASS") == :word(:pass)
 expect parse("y") == :word(:yes)
+expect parse("n") == :word(:no)
+expect parse("?") == :word(:help)
 expect parse("offer") == :draft([], then_offer: true)
 expect parse("swap Amina") == drafting(:swap(:amina, :you))
 expect parse("swap a d") == drafting(:swap(:amina, :daoud))
@@ -24,3 +26,21 @@ expect parse("order a b c d a") fails Mistake.not_everyone
 expect parse("pay me 5") fails Mistake.self_payment
 expect parse("pay a -5") fails Mistake.no_amount
 expect parse("ask a 99999999999999999999") fails Mistake.no_amount
+
+const vocabulary = [
+  "", "y", "yes", "n", "no", "?", "counter", "pass", "quit", "offer", "swap", "move", "pay", "ask",
+  "a", "me", "1",
+]
+
+test "no line of up to three words is read as consent unless it says so" {
+  for first in vocabulary {
+    for second in vocabulary {
+      for third in vocabulary {
+        typed = "{first} {second} {third}"
+        parsed = parse(typed) catch _ { continue }
+        expect (parsed is :word(:yes)) == (typed.trim() is "y" | "yes")
+        expect (parsed is :draft(_, true)) == typed.trim().ends_with("offer")
+      }
+    }
+  }
+}

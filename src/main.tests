@@ -21,6 +21,31 @@ test "the game ends when the input does" with scenarios {
   })
 }
 
+// With seed 7, these lines strike four bargains, and leave Chadia's offer awaiting your answer.
+const until_chadia_asks = "swap amina pay amina 160 offer\npass\npass\npass\npass\n"
+
+test "the README's example goes as it says" with scenarios {
+  with_game(() => {
+    shown = run_command("--seed 7", input: "swap amina pay amina 160 offer\n").stdout
+    expect shown.contains("+160  claims that the delay costs 172\n")
+    expect shown.contains("Amina agrees.\nThe bargain is struck.\n")
+  })
+}
+
+test "an offer that's waiting isn't accepted by quit, by what follows it, or by the input's end"
+    with scenarios {
+  with_game(() => {
+    for ending in ["", "quit\n", "quit\nyes\n"] {
+      shown = run_command("--seed 7", input: until_chadia_asks + ending).stdout
+      expect shown.contains("Yes, no or counter?\n\nRESULTS\n")
+      expect shown.count("\nBargain ") == 4
+    }
+
+    accepted = run_command("--seed 7", input: until_chadia_asks + "yes\n").stdout
+    expect accepted.contains("Bargain 5, offered by Chadia in round 5:")
+  })
+}
+
 test "a bad option is reported" with scenarios {
   with_game(() => { expect run_command("--seed camel").exit_code == 2 })
 }
