@@ -1,5 +1,5 @@
 import ./game { Hearing, Proposal }
-import ./line { Herder, Order, Place, computers }
+import ./line { Herder, Order, Place, computers, nearby_orders }
 import ./mind { Bluff, Mind, Urgency, rounds }
 import ./model { finishing_times, squeezed, time_of_day, with_sign }
 import ./results
@@ -286,6 +286,57 @@ test "each offer and answer is shown once, with the minutes and dates that were 
     if typed == "offer" {
       expect session.game.hearings[before.game.hearings.size].proposal.deal == before.draft
       expect reply.lines()[2..8] == view.draft(before.game, before.draft).lines()[1..7]
+    }
+  }
+}
+
+fn check_line(edit session: Session) {
+  rows = squeezed(session.respond("line"))
+  market = session.game.market
+  times = finishing_times(market.camp, market.order)
+  for place, herder in market.order {
+    i = Int(herder)
+    Mind { urgency, bluff } = session.game.morning.minds[i]
+    claimed = if herder == :you { "" } else { " {urgency + bluff}/min" }
+    row = rows.lines()[place + 1]
+    expect row.starts_with(
+      "{place + 1} {herder.title} {market.camp.camels[i]}{claimed} {market.purses[i]} "
+    )
+    expect row.contains(" L {time_of_day(times[i])}")
+  }
+}
+
+// Types each idea as it's shown, and expects a draft that does to everyone what the idea said.
+fn check_ideas(edit session: Session) {
+  rows = squeezed(session.respond("ideas")).lines().map(row => "{row}")
+  (camp, order) = (session.game.market.camp, session.game.market.order)
+  before = finishing_times(camp, order)
+  var drafted = List<Order>()
+  for row in rows[2..rows.size - 1] {
+    words = row.words().list()
+    _ = session.respond(words[..2].join(" "))
+    after = finishing_times(camp, session.draft.order)
+    expect words[2].to_int() == session.game.morning.minds[0].urgency * (before[0] - after[0])
+    for i in 0..5 { expect words[3 + i].to_int() == before[i] - after[i] }
+    drafted.push(session.draft.order)
+  }
+
+  expect drafted == nearby_orders(order, :you)
+}
+
+test "the line, the ideas and a new draft all go by the line as it stands" (
+  seed: Int,
+  turns: [Turn; rounds],
+) {
+  morning = Morning.from_seed(seed)
+  var session = Session.new(morning)
+  for typed in whole_game(morning, turns) {
+    if typed == "line" {
+      check_line(edit session)
+    } else if typed == "ideas" and session.game.stage is :your_turn {
+      check_ideas(edit session)
+    } else {
+      _ = session.respond(typed)
     }
   }
 }
