@@ -38,3 +38,11 @@ test "answers to a range of offers reveal an honest herder's urgency" {
 
   expect (guess.urgency() - F64(truth.urgency)).abs() < 0.5
 }
+
+test "agreeing to break even isn't taken for accepting a loss" {
+  var even = Guess.of_stranger(), gaining = Guess.of_stranger(), losing = Guess.of_stranger()
+  losing.learn(delay(10, 29), 1, agreed: true)
+  even.learn(delay(10, 30), 1, agreed: true)
+  gaining.learn(delay(10, 31), 1, agreed: true)
+  expect even == gaining and even != losing
+}

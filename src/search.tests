@@ -1,5 +1,6 @@
 import ./line { Camp }
 import ./mind { Terms, rounds }
+import ./morning { Morning }
 import ./samples { by_name, camp }
 
 // Everyone but you is known to value a minute at one date.
@@ -41,4 +42,18 @@ test "a herder with nothing to gain proposes nothing" {
   alike = Camp { ..camp, camels: [10; 5] }
   expect searcher.best_deal(Market.open(alike, [:amina, :bashir, :chadia, :daoud, :you]), [])
     is none
+}
+
+test "a herder only offers to move or swap itself" (seed: Int, round: Round) {
+  morning = Morning.from_seed(seed)
+  guesses = calm_camp()
+  for herder in line.computers {
+    searcher = Searcher { herder, mind: morning.mind(herder), round, guesses }
+    deal = searcher.best_deal(Market.open(morning.camp, morning.order), []) else continue
+    is_swap = Herder.all.count(other => deal.order.find(other) != morning.order.find(other)) == 2
+    is_move =
+      deal.order.filter(other => other != herder) == morning.order.filter(other => other != herder)
+    expect deal.order.find(herder) != morning.order.find(herder)
+    expect is_swap or is_move
+  }
 }
