@@ -69,6 +69,11 @@ pub spec fn spares_you(before: Market, after: Market) -> Bool {
   after.finish(:you) <= before.finish(:you) and after.purse(:you) >= before.purse(:you)
 }
 
+spec fn carries_out(deal: Deal, before: Market, after: Market) -> Bool {
+  after.order == deal.order
+    and every i in 0..5 { after.purses[i] == before.purses[i] + deal.dates[i] }
+}
+
 // The deal is sound, you may refuse it, and every computer herder who has a say agrees to it.
 spec fn Game.hangs_on_you(self, proposal: Proposal) -> Bool {
   @market.is_sound(proposal.deal)
@@ -106,12 +111,10 @@ pub fn Game.play(edit self, move: Move) {
   // You're only asked when your answer decides the matter.
   claim if succeeds and @stage is :awaiting_answer(proposal) { @hangs_on_you(proposal) }
 
-  // Your yes then carries out that very deal and nothing more, and any other move changes nothing.
+  // Your yes then carries out that very deal and no other, and any other move strikes none.
   claim if old @stage is :awaiting_answer(proposal) and (old self).hangs_on_you(proposal) {
     if move is :accept {
-      @market.order == proposal.deal.order and every i in 0..5 {
-        @market.purses[i] == (old @market).purses[i] + proposal.deal.dates[i]
-      }
+      carries_out(proposal.deal, old @market, @market)
     } else {
       @market == old @market
     }
@@ -187,6 +190,7 @@ fn Game.next_proposal(self) -> Proposal? {
 
 fn Game.end_round(edit self) {
   claim @market == old @market
+  claim @stage is :your_turn | :over
 
   if @round == rounds {
     @stage = :over
@@ -242,6 +246,14 @@ fn Game.learn_from(edit self, deal: Deal, answers: [Answer?; 5]) {
 // Collects the answers, lets the camp learn from them, and settles the deal if it has its consents.
 fn Game.hear(edit self, proposal: Proposal, yours: Answer?) {
   claim yours == :yes or spares_you(old @market, @market)
+  claim @market == old @market or carries_out(proposal.deal, old @market, @market)
+  claim if (old self).hangs_on_you(proposal) {
+    if yours == :yes {
+      carries_out(proposal.deal, old @market, @market)
+    } else {
+      @market == old @market
+    }
+  }
 
   answers = @answers(proposal, yours)
   @learn_from(proposal.deal, answers)
