@@ -23,17 +23,35 @@ With seed 7, try `swap amina pay amina 160 offer`. She claims that the delay cos
 
 ## What's proved
 
-- A deal never makes anyone later or poorer unless they're counted as agreeing, and a sound deal with all its consents is carried out exactly as offered.
+These hold for every call that returns. That the game never crashes or hangs is only tested.
+
+**Consent**
+- A deal never makes anyone later or poorer unless they're counted as agreeing, and exactly those who would finish later or pay can refuse it.
+- A deal is sound if it changes the line, balances and can be afforded. A sound deal with all its consents is carried out exactly as offered, and no other is.
+- Only a line that's read as `yes` or as an `offer` can make you later or poorer, and your offer costs you no more time or dates than it says. Reading the line, and turning it into a draft, are only tested.
+- You're only asked about a deal when your answer decides it. It's shown against the line as it stands, and accepting strikes that very deal. The figures in its table are only tested.
+
+**Dates and water**
 - The five purses always add up to the same number of dates, and none goes below zero.
+- The recorded bargains account for every date in each purse, and for every change to the line. The results that are printed from them are only tested.
 - A camel only drinks when the trough holds a whole drink, and every litre is accounted for.
+- Each herd starts when the one ahead finishes. How long it waits for water is only tested, and so are the exact finishing times that all these rules go by.
+
+**Computer herders**
 - No move of the game, by anyone, leaves a computer herder worse off by its true urgency.
-- If you pass, refuse or quit, you end up no later and no poorer.
-- A computer herder claims more urgency than it has, and always accepts a delay that's paid for at the rate that it claims.
+- It only proposes a sound deal that it gains by, and never one that was refused before. That it finds any is only tested.
+- It claims more urgency than it has, and always accepts a delay that's paid for at the rate that it claims.
+- What it would accept in one round, it accepts in any later one, and in the last it takes any gain. A refusal is close exactly when one more date a minute would have done it.
+- The camp's first guesses come from the claims alone, and a herder's search is given its own mind and nobody else's. That secrets stay out of the later guesses, and off the screen, is only tested.
 
 ## What's only tested
 
-- The exact finishing times that those rules go by, against a minute-by-minute model.
-- Which deals count as sound, and that nobody is asked who needn't be.
-- That the answers which are counted are the ones that were given, and that only typing `offer` or `yes` gives yours.
-- The computer herders' search and learning, and that they can't see your urgency.
-- Reading your commands, and everything that's printed, including the results.
+- Finishing times, against a minute-by-minute model, for all 120 orders of generated camps.
+- The rounds, against a referee that replays generated games: who speaks first, who is asked, which answers are recorded, and whose answers the camp learns from. It shares the herders' search and their way of learning, which are tested on examples.
+- Secrets, in twin games that differ only in one herder's urgency. If it's a computer herder's, the screens and the guesses match until someone offers or answers differently. If it's yours, the camp acts the same throughout.
+- What's printed. The times, dates and gains in offers, the line, the ideas and the results are worked out afresh for generated games. Layout, stories and the best possible line have examples.
+- Reading your commands.
+
+## What's checked as it runs
+
+- An order has each of the five herders once.
