@@ -95,6 +95,15 @@ test "yes strikes the bargain, and counter makes it your draft" {
   expect accepting.game.market.order == countering.draft.order
 }
 
+test "asking for more in a counter gets you more, whoever else is paid" {
+  // Amina offers you 65 dates, and Bashir 35.
+  var session = Session.new(Morning.from_seed(25))
+  for typed in ["pass", "counter", "ask amina 80 offer"] { _ = session.respond(typed) }
+
+  expect session.game.hearings[0].proposal.deal.dates == [65, -100, 35, 0, 0]
+  expect session.game.hearings[1].proposal.deal.dates == [80, -115, 35, 0, 0]
+}
+
 test "each idea can be typed as it's shown, and is worth what it says" {
   var session = Session.new(sample_morning)
   rows = session.respond("ideas").lines().map(row => "{row}")
