@@ -188,6 +188,52 @@ fn whole_game(morning: Morning, turns: [Turn; rounds]) -> List<Text> {
   lines
 }
 
+type Amount = Int where 0 <= it <= 300
+type Computer = Int where 1 <= it <= 4
+data Haggle { with_whom: Computer, is_asking: Bool, dates: Amount }
+
+// Types each payment, and keeps a ledger of what the help says that it means: the dates that go
+// from you to that herder. `owed` starts as those that the draft already has.
+fn check_payments(take session: Session, take owed: [Int; 5], haggles: [Haggle]) {
+  var expected = session.draft.dates.map(dates => Int(dates))
+  for Haggle { with_whom, is_asking, dates } in haggles {
+    _ = session.respond(
+      "{if is_asking { "ask" } else { "pay" }} {Herder.all[with_whom].name} {dates}"
+    )
+    paid = if is_asking { -dates } else { dates }
+    expected[with_whom] += paid - owed[with_whom]
+    owed[with_whom] = paid
+
+    expect session.draft.dates[0] == -owed.sum()
+    for i in 1..5 { expect session.draft.dates[i] == expected[i] }
+  }
+}
+
+test "pay and ask only move dates between you and the herder that they name" (
+  seed: Int,
+  turns: [Turn; rounds],
+  haggles: [Haggle; 5],
+) {
+  morning = Morning.from_seed(seed)
+  var session = Session.new(morning)
+  for typed in whole_game(morning, turns) {
+    if typed == "line"
+        and session.game.round < rounds
+        and session.game.stage is :awaiting_answer(Proposal { proposer, deal }) {
+      var countering = copy session, owed = [0; 5]
+      _ = countering.respond("counter")
+      owed[Int(proposer)] = -deal.dates[0]
+      check_payments(countering, owed, haggles)
+
+      // A new draft has nothing left of the one that was countered.
+      _ = countering.respond("swap a")
+      check_payments(countering, [0; 5], haggles)
+    }
+
+    _ = session.respond(typed)
+  }
+}
+
 fn expected_offer(morning: Morning, from: Order, proposal: Proposal) -> Text {
   before = finishing_times(morning.camp, from)
   after = finishing_times(morning.camp, proposal.deal.order)
