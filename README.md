@@ -14,7 +14,7 @@ Each minute is worth a secret number of dates to you. Your score is the worth of
 |-|-|
 | `ideas` | see what each of your simple moves does to everyone |
 | `swap amina`, `move 1`, `order c me a d b` | draft a new line |
-| `pay amina 30`, `ask daoud 20` | add payments to the draft |
+| `pay amina 30`, `ask daoud 20` | set the payment between you and that herder in the draft |
 | `offer`, `pass` | use your turn |
 | `yes`, `no`, `counter` | answer an offer; `counter` refuses it and keeps it as your draft |
 | `line`, `help`, `quit` | see the line, see the commands, or go to the results |

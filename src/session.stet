@@ -1,15 +1,15 @@
 // Turns each line that the player types into moves, and returns what to print.
-import ./command { Command, Edit, Word }
+import ./command { Command, Word }
+import ./draft { Draft }
 import ./game { Game, Move, spares_you }
-import ./line { moved, swapped }
-import ./market { Deal }
+import ./market
 import ./morning { Morning }
 import ./view
 
-pub type Session { pub readonly game: Game, draft: Deal }
+pub type Session { pub readonly game: Game, draft: Draft }
 
 pub fn Session.new(morning: Morning) -> Session {
-  Session { game: Game.new(morning), draft: Deal.unpaid(morning.order) }
+  Session { game: Game.new(morning), draft: Draft.unpaid(morning.order) }
 }
 
 pub fn Session.is_over(self) -> Bool { @game.stage is :over }
@@ -27,8 +27,9 @@ pub fn Session.respond(edit self, typed: Str) -> Text {
     :word(word) => @obey(word)
     :draft(edits, then_offer) => {
       if @game.stage is not :your_turn { return @out_of_turn() }
-      @draft = @edited(edits) else return "There aren't that many dates in the whole camp.\n"
-      if then_offer { @play(:offer(@draft)) } else { view.draft(@game, @draft) }
+      @draft = @draft.edited(edits, @game.market.order)
+        else return "There aren't that many dates in the whole camp.\n"
+      if then_offer { @play(:offer(@draft.deal)) } else { view.draft(@game, @draft.deal) }
     }
   }
 }
@@ -46,9 +47,9 @@ fn Session.obey(edit self, word: Word) -> Text {
     :no => @play(:refuse)
     :counter => {
       :awaiting_answer(proposal) = @game.stage else return @out_of_turn()
-      @draft = proposal.deal
+      @draft = Draft.countering(proposal)
       report = @play(:refuse)
-      if @is_over() { report } else { report + view.draft(@game, @draft) }
+      if @is_over() { report } else { report + view.draft(@game, @draft.deal) }
     }
   }
 }
@@ -61,22 +62,6 @@ fn Session.out_of_turn(self) -> Text {
   }
 
   "{reason}\n{view.prompt(@game)}"
-}
-
-// Returns none if the player's share of the payments would be out of range.
-fn Session.edited(self, edits: [Edit]) -> Deal? {
-  is_new = edits.any(change => change is not :payment(_, _))
-  var deal = if is_new { Deal.unpaid(@game.market.order) } else { @draft }
-  for change in edits {
-    match change {
-      :swap(first, second) => deal.order = swapped(deal.order, first, second)
-      :move(herder, place) => deal.order = moved(deal.order, herder, place)
-      :order(order) => deal.order = order
-      :payment(herder, dates) => deal = try deal.with_payment(herder, dates, banker: :you)
-    }
-  }
-
-  deal
 }
 
 // Makes the move, and reports all that follows from it.
@@ -116,7 +101,7 @@ fn Session.play(edit self, move: Move) -> Text {
   // Comparing orders wouldn't do, since a second bargain can put the line back as it was.
   if @game.hearings[heard..].any(hearing => hearing.is_settled) {
     // The draft's payments were meant for the old line.
-    @draft = Deal.unpaid(@game.market.order)
+    @draft = Draft.unpaid(@game.market.order)
     if not @is_over() { report.add("\n" + view.line_table(@game)) }
   }
 

@@ -1,5 +1,6 @@
 import ./game { Hearing, Proposal }
-import ./line { Herder, Order, Place, computers, nearby_orders }
+import ./line { Herder, Order, Place, computers, moved, nearby_orders }
+import ./market { Deal }
 import ./mind { Bluff, Mind, Urgency, rounds }
 import ./model { finishing_times, squeezed, time_of_day, with_sign }
 import ./results
@@ -28,19 +29,19 @@ test "payments adjust the draft, and a rearrangement starts a new one" {
   var session = Session.new(sample_morning)
   _ = session.respond("swap b ask b 200")
   _ = session.respond("ask b 190 ask a 5")
-  expect session.draft
+  expect session.draft.deal
     == Deal { order: [:bashir, :amina, :you, :chadia, :daoud], dates: [195, -5, -190, 0, 0] }
   _ = session.respond("swap c d move 2")
-  expect session.draft == Deal.unpaid([:amina, :you, :bashir, :daoud, :chadia])
+  expect session.draft.deal == Deal.unpaid([:amina, :you, :bashir, :daoud, :chadia])
 }
 
 test "a refused draft is kept for haggling, and a settled one is cleared" {
   var session = blocking_amina()
   expect session.respond("swap a ask a 290 offer").contains("Amina refuses flatly.\nNo deal.\n")
   _ = session.respond("no")
-  expect session.draft.dates == [290, -290, 0, 0, 0]
+  expect session.draft.deal.dates == [290, -290, 0, 0, 0]
   expect session.respond("ask a 20 offer").contains("Amina agrees.\nThe bargain is struck.\n")
-  expect session.draft == Deal.unpaid(session.game.market.order)
+  expect session.draft.deal == Deal.unpaid(session.game.market.order)
 }
 
 test "a computer herder's bargain drops your draft, and the new line is shown" {
@@ -52,7 +53,7 @@ test "a computer herder's bargain drops your draft, and the new line is shown" {
   if is_asked { reply = session.respond("yes") }
 
   expect session.game.market.order != by_name
-  expect session.draft == Deal.unpaid(session.game.market.order)
+  expect session.draft.deal == Deal.unpaid(session.game.market.order)
   expect reply.contains(view.line_table(session.game))
 }
 
@@ -91,8 +92,8 @@ test "yes strikes the bargain, and counter makes it your draft" {
   var accepting = awaiting_answer(), countering = awaiting_answer()
   expect accepting.respond("yes").contains("The bargain is struck.\n")
   expect countering.respond("counter").contains("No deal.\n")
-  expect countering.draft == accepting.game.hearings[0].proposal.deal
-  expect accepting.game.market.order == countering.draft.order
+  expect countering.draft.deal == accepting.game.hearings[0].proposal.deal
+  expect accepting.game.market.order == countering.draft.deal.order
 }
 
 test "asking for more in a counter gets you more, whoever else is paid" {
@@ -111,7 +112,7 @@ test "each idea can be typed as it's shown, and is worth what it says" {
   for row in rows[2..9] {
     [verb, target, worth, ..] = row.words().list() else panic("a short row")
     _ = session.respond("{verb} {target}")
-    expect worth.to_int() == 3 * session.game.market.minutes_saved(session.draft.order, :you)
+    expect worth.to_int() == 3 * session.game.market.minutes_saved(session.draft.deal.order, :you)
   }
 }
 
@@ -173,7 +174,7 @@ fn whole_game(morning: Morning, turns: [Turn; rounds]) -> List<Text> {
   for turn in turns {
     drafted = draft_for(session.game, turn)
     _ = session.respond(drafted)
-    can_offer = session.game.market.flaw(session.draft) is none
+    can_offer = session.game.market.flaw(session.draft.deal) is none
     decision = if turn.offers and can_offer { "offer" } else { "pass" }
     _ = session.respond(decision)
     lines += ["line", "ideas", drafted, decision]
@@ -195,7 +196,7 @@ data Haggle { with_whom: Computer, is_asking: Bool, dates: Amount }
 // Types each payment, and keeps a ledger of what the help says that it means: the dates that go
 // from you to that herder. `owed` starts as those that the draft already has.
 fn check_payments(take session: Session, take owed: [Int; 5], haggles: [Haggle]) {
-  var expected = session.draft.dates.map(dates => Int(dates))
+  var expected = session.draft.deal.dates.map(dates => Int(dates))
   for Haggle { with_whom, is_asking, dates } in haggles {
     _ = session.respond(
       "{if is_asking { "ask" } else { "pay" }} {Herder.all[with_whom].name} {dates}"
@@ -204,8 +205,8 @@ fn check_payments(take session: Session, take owed: [Int; 5], haggles: [Haggle])
     expected[with_whom] += paid - owed[with_whom]
     owed[with_whom] = paid
 
-    expect session.draft.dates[0] == -owed.sum()
-    for i in 1..5 { expect session.draft.dates[i] == expected[i] }
+    expect session.draft.deal.dates[0] == -owed.sum()
+    for i in 1..5 { expect session.draft.deal.dates[i] == expected[i] }
   }
 }
 
@@ -339,8 +340,8 @@ test "each offer and answer is shown once, with the minutes and dates that were 
 
     // What you offer is the draft, on the terms that the draft showed.
     if typed == "offer" {
-      expect session.game.hearings[before.game.hearings.size].proposal.deal == before.draft
-      expect reply.lines()[2..8] == view.draft(before.game, before.draft).lines()[1..7]
+      expect session.game.hearings[before.game.hearings.size].proposal.deal == before.draft.deal
+      expect reply.lines()[2..8] == view.draft(before.game, before.draft.deal).lines()[1..7]
     }
   }
 }
@@ -370,10 +371,10 @@ fn check_ideas(edit session: Session) {
   for row in rows[2..rows.size - 1] {
     words = row.words().list()
     _ = session.respond(words[..2].join(" "))
-    after = finishing_times(camp, session.draft.order)
+    after = finishing_times(camp, session.draft.deal.order)
     expect words[2].to_int() == session.game.morning.minds[0].urgency * (before[0] - after[0])
     for i in 0..5 { expect words[3 + i].to_int() == before[i] - after[i] }
-    drafted.push(session.draft.order)
+    drafted.push(session.draft.deal.order)
   }
 
   expect drafted == nearby_orders(order, :you)

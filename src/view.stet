@@ -17,6 +17,7 @@ pub const help = """
     order c me a d b    set the whole line
     pay amina 30        Amina gets 30 dates from you
     ask daoud 20        Daoud gives you 20 dates
+  A payment replaces the last one between you and that herder.
   Drafting is free and private. Then use your turn:
     offer               put the draft to the camp
     pass                make no offer this round
@@ -24,6 +25,8 @@ pub const help = """
   When you're made an offer:
     yes, no             accept or refuse it
     counter             refuse it, and keep it as your draft
+  In a counter, the dates that you get or give are between you and whoever
+  made the offer. What the others pay each other stays as it was.
   At any time:
     ideas               compare your simple moves
     line                show the line again
