@@ -35,6 +35,12 @@ test "payments adjust the draft, and a rearrangement starts a new one" {
   expect session.draft.deal == Deal.unpaid([:amina, :you, :bashir, :daoud, :chadia])
 }
 
+test "a payment that comes before any rearrangement isn't shown as drafted" {
+  var session = Session.new(Morning.from_seed(4))
+  expect not session.respond("ask amina 200").contains("you gain 200")
+  expect session.draft.deal == Deal.unpaid(session.game.market.order)
+}
+
 test "a refused draft is kept for haggling, and a settled one is cleared" {
   var session = blocking_amina()
   expect session.respond("swap a ask a 290 offer").contains("Amina refuses flatly.\nNo deal.\n")
