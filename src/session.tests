@@ -158,6 +158,20 @@ test "whatever is typed, only offer or yes can delay you or cost you dates" (
   expect results.report(session.game).contains("You leave")
 }
 
+// The only way on from a draft that leaves the line alone is to start a new one.
+test "whatever is typed, a draft only has payments if it changes the line" (
+  seed: Int,
+  lines: List<(Phrase, Phrase?)>,
+) {
+  var session = Session.new(Morning.from_seed(seed))
+  for (first, second) in lines {
+    if session.is_over() { break }
+    _ = session.respond("{first.text} {second?.text else ""}")
+    deal = session.draft.deal
+    expect deal.order != session.game.market.order or deal.dates == [0; 5]
+  }
+}
+
 type Rate = Int where 0 <= it <= 10
 type Reply = yes | no | counter
 data Turn { mover: Herder, to: Place, rate: Rate, offers: Bool, reply: Reply }
