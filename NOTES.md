@@ -22,6 +22,7 @@
 - A computer herder holds out for a profit that shrinks each round, to one date in the last. "It was close" means that one more date for each minute at stake would have done it.
 - Offers and answers are public, and all four computer herders learn from them. Drafts are private.
 - An offer that doesn't change the line, or that someone can't afford, is rejected and costs no turn.
+- A payment is rejected until the draft changes the line.
 - In a countered draft, your dates are a payment between you and the proposer, and everyone else's stay with the proposer. So if Amina offers you 65 and Bashir 35, `ask amina 80` gets you 80 and costs her 115.
 - Any bargain drops your draft, even if the next one puts the line back as it was. The line is then shown again, unless the results come next.
 - `quit` or the end of the input stops the bargaining at once. An offer that's waiting isn't accepted.

@@ -9,6 +9,12 @@ import ./market { Deal }
 pub type Draft { pub readonly deal: Deal, among_others: [Int; 5] }
   claim @among_others[Int(Herder.you)] == 0 and @among_others.sum() == 0
 
+// Why a line of edits can't be made.
+pub table Snag   | message: Str {
+  too_many_dates | "There aren't that many dates in the whole camp."
+  nothing_to_buy | "Change the line first, with swap, move or order. Then pay or ask."
+}
+
 // What a herder receives from you. It's negative if they pay you.
 spec fn Draft.from_you(self, herder: Herder) -> Int {
   @deal.dates[Int(herder)] - @among_others[Int(herder)]
@@ -55,9 +61,11 @@ fn Draft.paying(self, herder: Herder, dates: Int) -> Draft? {
   Draft { ..self, deal: try @deal.with_payment(herder, total, banker: :you) }
 }
 
-// Edits that rearrange anyone start afresh from `current`, the line as it stands. Returns none if a
-// total would be out of range.
-pub fn Draft.edited(self, edits: [Edit], current: Order) -> Draft? {
+// Edits that rearrange anyone start afresh from `current`, the line as it stands.
+pub fn Draft.edited(self, edits: [Edit], current: Order) -> Draft {
+  // Payments without a change to the line could never be offered.
+  claim if succeeds { result.deal.order != current or result.deal.dates == [0; 5] }
+
   is_new = edits.any(change => change is not :payment(_, _))
   var draft = if is_new { Draft.unpaid(current) } else { self }
   for change in edits {
@@ -65,9 +73,10 @@ pub fn Draft.edited(self, edits: [Edit], current: Order) -> Draft? {
       :swap(first, second) => draft.deal.order = swapped(draft.deal.order, first, second)
       :move(herder, place) => draft.deal.order = moved(draft.deal.order, herder, place)
       :order(order) => draft.deal.order = order
-      :payment(herder, dates) => draft = try draft.paying(herder, dates)
+      :payment(herder, dates) => draft = draft.paying(herder, dates) else fail Snag.too_many_dates
     }
   }
 
+  if draft.deal.order == current and draft.deal.dates != [0; 5] { fail Snag.nothing_to_buy }
   draft
 }

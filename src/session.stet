@@ -27,8 +27,7 @@ pub fn Session.respond(edit self, typed: Str) -> Text {
     :word(word) => @obey(word)
     :draft(edits, then_offer) => {
       if @game.stage is not :your_turn { return @out_of_turn() }
-      @draft = @draft.edited(edits, @game.market.order)
-        else return "There aren't that many dates in the whole camp.\n"
+      @draft = @draft.edited(edits, @game.market.order) catch snag { return "{snag.message}\n" }
       if then_offer { @play(:offer(@draft.deal)) } else { view.draft(@game, @draft.deal) }
     }
   }

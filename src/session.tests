@@ -79,6 +79,7 @@ test "a line that can't be obeyed says why, and changes nothing" {
     ("swap a pay a 501 offer", "You don't have that many dates."),
     ("swap a ask a 501 offer", "Amina doesn't have that many dates."),
     ("pay a 2500 pay b 2500", "There aren't that many dates in the whole camp."),
+    ("ask a 200", "Change the line first"),
     ("yes", "Nobody is waiting for your answer."),
     ("counter", "Nobody is waiting for your answer."),
     ("sing", "I don't know that command."),
