@@ -54,7 +54,7 @@ pub fn Mind.answer(self, terms: Terms, round: Round) -> Answer {
   claim if result is :yes { @urgency * terms.minutes_saved + terms.dates > 0 }
 
   // They always agree to a delay that's paid for at the rate that they claim.
-  claim if terms.minutes_saved < 0 and terms.dates >= (@urgency + @bluff) * -terms.minutes_saved {
+  claim if terms.minutes_saved < 0 and terms.dates >= @claimed_urgency() * -terms.minutes_saved {
     result is :yes
   }
 
