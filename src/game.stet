@@ -81,6 +81,14 @@ spec fn Game.hangs_on_you(self, proposal: Proposal) -> Bool {
     and every herder in computers { @computer_answer(proposal, herder) is none | some(:yes) }
 }
 
+// Every computer herder who may refuse the deal says yes to it, by its own mind and in this round.
+spec fn Game.wins_over(self, deal: Deal) -> Bool {
+  every herder in computers {
+    not @market.needs_consent(deal, herder)
+      or @morning.mind(herder).answer(@market.terms(deal, herder), @round) is :yes
+  }
+}
+
 pub fn Game.new(morning: Morning) -> Game {
   // The camp starts out knowing each computer herder's claim, and nothing about you.
   claim identical(result.guesses[Int(Herder.you)], Guess.of_stranger())
@@ -106,6 +114,14 @@ pub fn Game.play(edit self, move: Move) {
   claim if move is :offer(deal) and not spares_you(old @market, @market) {
     @market.finish(:you) <= @market.camp.finish(deal.order, :you)
       and @market.purse(:you) >= (old @market).purse(:you) + deal.dates[Int(Herder.you)]
+  }
+
+  // Your sound offer is heard, and is struck exactly if those who may refuse it say yes.
+  claim if old @stage is :your_turn and move is :offer(deal) and (old @market).is_sound(deal) {
+    succeeds
+      and @hearings.get((old @hearings).size) is some(heard)
+      and heard.proposal == Proposal { proposer: :you, deal }
+      and heard.is_settled == (old self).wins_over(deal)
   }
 
   // You're only asked when your answer decides the matter.
@@ -139,6 +155,7 @@ pub fn Game.play(edit self, move: Move) {
 fn Game.give_floor_to_computers(edit self) {
   proved require @stage is :your_turn
   claim spares_you(old @market, @market)
+  claim every i, past in old @hearings { @hearings.get(i) == past }
   claim if @stage is :awaiting_answer(proposal) { @hangs_on_you(proposal) }
 
   if @next_proposal() is some(proposal) {
@@ -247,6 +264,13 @@ fn Game.learn_from(edit self, deal: Deal, answers: [Answer?; 5]) {
 fn Game.hear(edit self, proposal: Proposal, yours: Answer?) {
   claim yours == :yes or spares_you(old @market, @market)
   claim @market == old @market or carries_out(proposal.deal, old @market, @market)
+  claim @hearings.last() is some(heard)
+    and @hearings == old @hearings + [heard]
+    and heard.proposal == proposal
+    and if proposal.proposer == :you and yours == :yes and (old @market).is_sound(proposal.deal) {
+      heard.is_settled == (old self).wins_over(proposal.deal)
+    }
+
   claim if (old self).hangs_on_you(proposal) {
     if yours == :yes {
       carries_out(proposal.deal, old @market, @market)
