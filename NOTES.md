@@ -3,6 +3,8 @@
 ## Open questions
 - The spec only says that anyone made later can refuse. Here anyone who would pay can refuse too, since otherwise a deal could help itself to a purse.
 - "Later" and "worse off" are measured from the line as it stands when a deal is offered. So an advantage that was bought can't be taken back without asking, even if the buyer would still be ahead of the original line.
+- Should `offer` ask first if the same line has just dropped the draft's payments? Today it doesn't, so with seed 4, `swap a ask a 200` and then `move 3 offer` gives your place away for nothing. The help says that a rearrangement starts a new draft. The alternative is to show that draft, and wait for a second `offer`.
+- Is it all right that some claims give the secret away? A claim of 2 a minute can only mean 1, and one of 10 only 6. About three mornings in ten have such a herder. The alternative is never to draw them, which would change the seeds' mornings.
 
 ## Rules that must always hold
 1. Nobody is moved to a later finishing time without agreeing, even someone who keeps their place in line.

@@ -13,7 +13,7 @@ Each minute is worth a secret number of dates to you. Your score is the worth of
 | Type | To |
 |-|-|
 | `ideas` | see what each of your simple moves does to everyone |
-| `swap amina`, `move 1`, `order c me a d b` | draft a new line |
+| `swap amina`, `move 1`, `order c me a d b` | start a new draft, with that line and no payments |
 | `pay amina 30`, `ask daoud 20` | set the payment between you and that herder in the draft |
 | `offer`, `pass` | use your turn |
 | `yes`, `no`, `counter` | answer an offer; `counter` refuses it and keeps it as your draft |
@@ -28,8 +28,12 @@ These hold for every call that returns. That the game never crashes or hangs is 
 **Consent**
 - A deal never makes anyone later or poorer unless they're counted as agreeing, and exactly those who would finish later or pay can refuse it.
 - A deal is sound if it changes the line, balances and can be afforded. A sound deal with all its consents is carried out exactly as offered, and no other is.
-- Only a line that's read as `yes` or as an `offer` can make you later or poorer, and your offer costs you no more time or dates than it says. Reading the line, and turning it into a draft, are only tested.
+- Only a line that's read as `yes` or as an `offer` can make you later or poorer, and your offer costs you no more time or dates than it says.
+- If your offer is sound, it's struck exactly when every computer herder who can refuse it says yes.
 - You're only asked about a deal when your answer decides it. It's shown against the line as it stands, and accepting strikes that very deal. The figures in its table are only tested.
+- A payment in a draft replaces your last one with that herder, and costs you only the difference.
+
+These are about the game's moves and drafts. That what you type makes the right move or draft is only tested.
 
 **Dates and water**
 - The five purses always add up to the same number of dates, and none goes below zero.
@@ -48,9 +52,9 @@ These hold for every call that returns. That the game never crashes or hangs is 
 
 - Finishing times, against a minute-by-minute model, for all 120 orders of generated camps.
 - The rounds, against a referee that replays generated games: who speaks first, who is asked, which answers are recorded, and whose answers the camp learns from. It shares the herders' search and their way of learning, which are tested on examples.
-- Secrets, in twin games that differ only in one herder's urgency. If it's a computer herder's, the screens and the guesses match until someone offers or answers differently. If it's yours, the camp acts the same throughout.
+- Secrets, in twin games that differ only in one herder's urgency. If it's a computer herder's, the screens and the guesses match until someone offers or answers differently. If it's yours, the camp acts the same throughout. The lowest and highest claims have no twin: 2 a minute can only mean 1, and 10 only 6.
 - What's printed. The times, dates and gains in offers, the line, the ideas and the results are worked out afresh for generated games. Layout, stories and the best possible line have examples.
-- Reading your commands.
+- Reading your commands. Payments in new and countered drafts are checked against a ledger.
 
 ## What's checked as it runs
 
