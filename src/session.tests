@@ -112,6 +112,92 @@ test "asking for more in a counter gets you more, whoever else is paid" {
   expect session.game.hearings[1].proposal.deal.dates == [80, -115, 35, 0, 0]
 }
 
+fn after_typing(seed: Int, lines: [Str]) -> Session {
+  var session = Session.new(Morning.from_seed(seed))
+  for typed in lines { _ = session.respond(typed) }
+  session
+}
+
+const not_offered = "That line drops your draft's payments, so it wasn't offered.\n"
+
+test "a line that drops the draft's payments shows the new draft, and doesn't offer it" {
+  var session = after_typing(4, ["swap a ask a 200"])
+  expect session.respond("move 3 offer") == not_offered + """
+    Your draft:
+         Herder  Done          Change  Dates
+      1  Chadia  6:13  70 min earlier
+      2  Amina   6:31  88 min earlier
+      3  You     7:59    64 min later         you LOSE 64 in all
+      4  Bashir  9:03            same
+      5  Daoud   9:19            same
+    Nobody can refuse this. Type offer to make it so.
+
+    """
+  expect session.game == Game.new(Morning.from_seed(4))
+}
+
+test "a draft that was held back stands, and offer then offers it without payments" {
+  var session = after_typing(4, ["swap a ask a 200"])
+  expect session.respond("swap a offer").starts_with(not_offered)
+  expect session.respond("offer").contains("The bargain is struck.\n")
+  expect session.game.hearings[0].round == 1
+  expect session.game.hearings[0].proposal.deal
+    == Deal.unpaid([:amina, :chadia, :you, :bashir, :daoud])
+}
+
+test "the payments of a countered draft hold an offer back" {
+  var session = after_typing(25, ["pass", "counter"])
+  game = session.game
+  expect session.respond("move 3 offer") == not_offered + """
+    Your draft:
+         Herder  Done          Change  Dates
+      1  Chadia  6:11            same
+      2  Bashir  7:19  33 min earlier
+      3  You     7:52    80 min later         you LOSE 80 in all
+      4  Amina   8:02            same
+      5  Daoud   8:56            same
+    Nobody can refuse this. Type offer to make it so.
+
+    """
+  expect session.game == game
+}
+
+test "the payments of a refused offer hold the next one back" {
+  var session = after_typing(12, ["swap a pay a 1 offer"])
+  game = session.game
+  expect session.respond("swap b offer") == not_offered + """
+    Your draft:
+         Herder  Done          Change  Dates
+      1  Chadia  6:16            same
+      2  Amina   6:40            same
+      3  Daoud   7:51            same
+      4  You     8:03  43 min earlier         you gain 86 in all
+      5  Bashir  8:46    12 min later         claims that the delay costs 60
+    It needs a yes from Bashir. Use pay, ask or offer.
+
+    """
+  expect session.game == game
+}
+
+test "a payment of 0 is one of the line's own, so the line is offered" {
+  var session = after_typing(4, ["swap a ask a 200"])
+  expect session.respond("move 3 ask a 0 offer").starts_with("\nYou offer:\n")
+  expect session.game.hearings[0].is_settled
+  expect session.game.hearings[0].proposal.deal
+    == Deal.unpaid([:chadia, :amina, :you, :bashir, :daoud])
+}
+
+test "a line that leaves the order alone is only rejected, and an unpaid draft holds nothing back" {
+  var session = after_typing(4, ["swap a ask a 200"])
+  expect session.respond("move 1 offer")
+    == "An offer has to change the line. Use swap, move or order.\n"
+  expect session.respond("move 2").starts_with("Your draft:\n")
+  expect session.respond("move 3 offer").starts_with("\nYou offer:\n")
+  expect session.game.hearings[0].is_settled
+  expect session.game.hearings[0].proposal.deal
+    == Deal.unpaid([:chadia, :amina, :you, :bashir, :daoud])
+}
+
 test "each idea can be typed as it's shown, and is worth what it says" {
   var session = Session.new(sample_morning)
   rows = session.respond("ideas").lines().map(row => "{row}")
