@@ -61,10 +61,19 @@ fn Draft.paying(self, herder: Herder, dates: Int) -> Draft? {
   Draft { ..self, deal: try @deal.with_payment(herder, total, banker: :you) }
 }
 
+pub spec fn names_no_payment(edits: [Edit]) -> Bool {
+  every change in edits { change is not :payment(_, _) }
+}
+
 // Edits that rearrange anyone start afresh from `current`, the line as it stands.
 pub fn Draft.edited(self, edits: [Edit], current: Order) -> Draft {
   // Payments without a change to the line could never be offered.
   claim if succeeds { result.deal.order != current or result.deal.dates == [0; 5] }
+
+  // No edits leave the draft alone, and rearranging alone leaves it unpaid.
+  claim if succeeds and names_no_payment(edits) {
+    if edits.is_empty() { result == self } else { result.deal.dates == [0; 5] }
+  }
 
   is_new = edits.any(change => change is not :payment(_, _))
   var draft = if is_new { Draft.unpaid(current) } else { self }

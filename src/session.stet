@@ -1,7 +1,7 @@
 // Turns each line that the player types into moves, and returns what to print.
-import ./command { Command, Word }
-import ./draft { Draft }
-import ./game { Game, Move, spares_you }
+import ./command { Command, Edit, Word }
+import ./draft { Draft, names_no_payment }
+import ./game { Game, Move, Proposal, spares_you }
 import ./market
 import ./morning { Morning }
 import ./view
@@ -25,15 +25,39 @@ pub fn Session.respond(edit self, typed: Str) -> Text {
   match parsed {
     :blank => view.prompt(@game)
     :word(word) => @obey(word)
-    :draft(edits, then_offer) => {
-      if @game.stage is not :your_turn { return @out_of_turn() }
-      @draft = @draft.edited(edits, @game.market.order) catch snag { return "{snag.message}\n" }
-      if then_offer { @play(:offer(@draft.deal)) } else { view.draft(@game, @draft.deal) }
-    }
+    :draft(edits, then_offer) => @redraft(edits, then_offer)
   }
 }
 
 pub fn Session.leave(edit self) -> Text { @play(:leave) }
+
+// Changes the draft, and then shows it or offers it.
+fn Session.redraft(edit self, edits: [Edit], then_offer: Bool) -> Text {
+  // If a line names no payment, any offer that it makes has the dates that your draft had.
+  claim if names_no_payment(edits)
+      and @game.hearings.get((old @game).hearings.size) is some(heard) {
+    heard.proposal.deal.dates == (old @draft).deal.dates
+  }
+
+  // A line that drops your draft's payments, and gives none of its own, leaves the game as it was.
+  claim if not edits.is_empty() and names_no_payment(edits) and (old @draft).deal.dates != [0; 5] {
+    identical(@game, old @game)
+  }
+
+  // Any other sound draft that you offer on your turn is the next to be heard.
+  claim if then_offer
+      and old @game.stage is :your_turn
+      and (edits.is_empty() or not names_no_payment(edits) or (old @draft).deal.dates == [0; 5])
+      and (old @draft).edited(edits, old @game.market.order) returns meant
+      and (old @game).market.is_sound(meant.deal) {
+    @game.hearings.get((old @game).hearings.size) is some(heard)
+      and heard.proposal == Proposal { proposer: :you, deal: meant.deal }
+  }
+
+  if @game.stage is not :your_turn { return @out_of_turn() }
+  @draft = @draft.edited(edits, @game.market.order) catch snag { return "{snag.message}\n" }
+  if then_offer { @play(:offer(@draft.deal)) } else { view.draft(@game, @draft.deal) }
+}
 
 fn Session.obey(edit self, word: Word) -> Text {
   match word {
@@ -70,6 +94,16 @@ fn Session.play(edit self, move: Move) -> Text {
   // An offer that now awaits your answer is shown, and against the line that it would change.
   claim if old @game.stage is :your_turn and @game.stage is :awaiting_answer(waiting) {
     result.contains(view.proposal(@game, @game.market.order, waiting))
+  }
+
+  // Your sound offer is the next to be heard, and any other changes nothing.
+  claim if move is :offer(deal) {
+    if old @game.stage is :your_turn and (old @game).market.is_sound(deal) {
+      @game.hearings.get((old @game).hearings.size) is some(next)
+        and next.proposal == Proposal { proposer: :you, deal }
+    } else {
+      identical(self, old self)
+    }
   }
 
   heard = @game.hearings.size

@@ -342,6 +342,73 @@ test "pay and ask only move dates between you and the herder that they name" (
   }
 }
 
+table Shuffle | text: Str {
+  swap        | "swap a"
+  swap_others | "swap b d"
+  front       | "move 1"
+  order       | "order c me a d b"
+  undone      | "swap a swap a"
+}
+
+table Price | text: Str {
+  pay       | "pay a 90"
+  ask       | "ask d 40"
+  nothing   | "ask b 0"
+  overpay   | "pay b 2500"
+}
+
+// Types a line with `offer` at its end, beside a player who types it without and then looks first.
+fn check_offer_in_one_line(session: Session, shuffle: Shuffle?, price: Price?) {
+  edits = "{shuffle?.text else ""} {price?.text else ""}"
+  var hasty = copy session, careful = copy session
+  reply = hasty.respond("{edits} offer")
+  shown = careful.respond(edits)
+
+  is_drafted = edits.is_blank() or shown.starts_with("Your draft:")
+  is_held = shuffle is not none
+    and price is none
+    and session.draft.deal.dates.any(dates => dates != 0)
+    and careful.draft.deal.order != session.game.market.order
+  if not is_drafted {
+    expect reply == shown
+  } else if is_held {
+    expect reply == not_offered + shown
+    expect hasty.game == session.game and hasty.draft.deal.dates == [0; 5]
+  } else {
+    expect reply == careful.respond("offer")
+  }
+
+  expect hasty.game == careful.game and hasty.draft == careful.draft
+}
+
+test "offer at the end of a line is held back exactly if that line only drops the payments" (
+  seed: Int,
+  turns: [Turn; rounds],
+  shuffle: Shuffle,
+  price: Price,
+) {
+  morning = Morning.from_seed(seed)
+  var session = Session.new(morning)
+  for typed in whole_game(morning, turns) {
+    // These come as a turn begins, and once the turn's own draft has been typed.
+    if session.game.stage is :your_turn and typed is "line" | "offer" | "pass" {
+      check_offer_in_one_line(session, shuffle, none)
+      check_offer_in_one_line(session, shuffle, price)
+      check_offer_in_one_line(session, none, price)
+    }
+
+    _ = session.respond(typed)
+  }
+}
+
+test "anyone's dates hold an offer back, but not payments that cancel out" {
+  // Amina offers you 65 dates, and Bashir 35.
+  (payments, dates) = each(("ask a 0", [0, -35, 35, 0, 0]), ("pay a 35 ask b 35", [0, 0, 0, 0, 0]))
+  session = after_typing(25, ["pass", "counter", payments])
+  expect session.draft.deal.dates == dates
+  check_offer_in_one_line(session, each(Shuffle.all), none)
+}
+
 fn expected_offer(morning: Morning, from: Order, proposal: Proposal) -> Text {
   before = finishing_times(morning.camp, from)
   after = finishing_times(morning.camp, proposal.deal.order)
