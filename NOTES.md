@@ -3,7 +3,7 @@
 ## Open questions
 - The spec only says that anyone made later can refuse. Here anyone who would pay can refuse too, since otherwise a deal could help itself to a purse.
 - "Later" and "worse off" are measured from the line as it stands when a deal is offered. So an advantage that was bought can't be taken back without asking, even if the buyer would still be ahead of the original line.
-- Should `offer` ask first if the same line has just dropped the draft's payments? Today it doesn't, so with seed 4, `swap a ask a 200` and then `move 3 offer` gives your place away for nothing. The help says that a rearrangement starts a new draft. The alternative is to show that draft, and wait for a second `offer`.
+- Should a rejected line keep the draft that it would have replaced? Today `move 1 offer`, when you're first already, says only that an offer has to change the line, but it drops the draft's payments too. So with seed 4, `swap a ask a 200`, `move 1 offer` and then `swap a offer` still gives your place away for nothing, since by then there are no payments to drop.
 - Is it all right that some claims give the secret away? A claim of 2 a minute can only mean 1, and one of 10 only 6. About three mornings in ten have such a herder. The alternative is never to draw them, which would change the seeds' mornings.
 
 ## Rules that must always hold
@@ -13,6 +13,8 @@
 4. The trough never gives more water than it holds.
 5. A computer herder never accepts, or proposes, a deal that leaves it worse off.
 6. Private reasons stay private until the results: a computer herder goes only by its own urgency and by what was said aloud.
+7. A line that drops your draft's payments, and gives none of its own, never makes an offer.
+8. An offer that's held back leaves the line, the purses, the round and the camp's guesses as they were.
 
 ## Other rules
 - The trough is full at 6:00, and water that doesn't fit spills. A herd takes 6 minutes to lead up. Its camels then drink 40 litres each, one a minute, and each waits for a whole drink.
@@ -24,6 +26,7 @@
 - A computer herder holds out for a profit that shrinks each round, to one date in the last. "It was close" means that one more date for each minute at stake would have done it.
 - Offers and answers are public, and all four computer herders learn from them. Drafts are private.
 - An offer that doesn't change the line, or that someone can't afford, is rejected and costs no turn.
+- An offer is held back if its line has a `swap`, `move` or `order`, has no `pay` or `ask` (even of 0), and replaces a draft that shows dates for anyone. The game says so and shows the new draft, which stands without payments. A line that's rejected gets only the message that rejects it.
 - A payment is rejected until the draft changes the line.
 - In a countered draft, your dates are a payment between you and the proposer, and everyone else's stay with the proposer. So if Amina offers you 65 and Bashir 35, `ask amina 80` gets you 80 and costs her 115.
 - Any bargain drops your draft, even if the next one puts the line back as it was. The line is then shown again, unless the results come next.

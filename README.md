@@ -21,6 +21,8 @@ Each minute is worth a secret number of dates to you. Your score is the worth of
 
 With seed 7, try `swap amina pay amina 160 offer`. She claims that the delay costs her 172 dates, but takes less. Everyone gives way as the rounds run out, though someone else may get to the bargain first.
 
+If your draft has payments, a line such as `move 3 offer` would drop them, so it only shows the new draft. Type `offer` again if you mean it.
+
 ## What's proved
 
 These hold for every call that returns. That the game never crashes or hangs is only tested.
@@ -32,6 +34,7 @@ These hold for every call that returns. That the game never crashes or hangs is 
 - If your offer is sound, it's struck exactly when every computer herder who can refuse it says yes.
 - You're only asked about a deal when your answer decides it. It's shown against the line as it stands, and accepting strikes that very deal. The figures in its table are only tested.
 - A payment in a draft replaces your last one with that herder, and costs you only the difference.
+- If a line has no `pay` or `ask`, any offer that it makes has the dates that your draft had. One that drops them leaves the line, the purses, the round and the camp's guesses as they were. Any other sound offer on your turn is heard.
 
 These are about the game's moves and drafts. That what you type makes the right move or draft is only tested.
 
@@ -54,7 +57,7 @@ These are about the game's moves and drafts. That what you type makes the right 
 - The rounds, against a referee that replays generated games: who speaks first, who is asked, which answers are recorded, and whose answers the camp learns from. It shares the herders' search and their way of learning, which are tested on examples.
 - Secrets, in twin games that differ only in one herder's urgency. If it's a computer herder's, the screens and the guesses match until someone offers or answers differently. If it's yours, the camp acts the same throughout. The lowest and highest claims have no twin: 2 a minute can only mean 1, and 10 only 6.
 - What's printed. The times, dates and gains in offers, the line, the ideas and the results are worked out afresh for generated games. Layout, stories and the best possible line have examples.
-- Reading your commands. Payments in new and countered drafts are checked against a ledger.
+- Reading your commands. Payments in new and countered drafts are checked against a ledger. A line that ends in `offer` is compared with typing `offer` afterwards, which checks what's shown and drafted when it's held back.
 
 ## What's checked as it runs
 

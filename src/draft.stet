@@ -65,6 +65,12 @@ pub spec fn names_no_payment(edits: [Edit]) -> Bool {
   every change in edits { change is not :payment(_, _) }
 }
 
+// Whether the edits would drop this draft's payments, and give none of their own.
+pub fn Draft.is_left_unpaid_by(self, edits: [Edit]) -> Bool {
+  only_rearranges = not edits.is_empty() and edits.all(change => change is not :payment(_, _))
+  only_rearranges and @deal.dates != [0; 5]
+}
+
 // Edits that rearrange anyone start afresh from `current`, the line as it stands.
 pub fn Draft.edited(self, edits: [Edit], current: Order) -> Draft {
   // Payments without a change to the line could never be offered.

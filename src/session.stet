@@ -55,8 +55,16 @@ fn Session.redraft(edit self, edits: [Edit], then_offer: Bool) -> Text {
   }
 
   if @game.stage is not :your_turn { return @out_of_turn() }
+  drops_payments = @draft.is_left_unpaid_by(edits)
   @draft = @draft.edited(edits, @game.market.order) catch snag { return "{snag.message}\n" }
-  if then_offer { @play(:offer(@draft.deal)) } else { view.draft(@game, @draft.deal) }
+  if not then_offer { return view.draft(@game, @draft.deal) }
+
+  // An offer with a flaw is rejected for that alone.
+  if drops_payments and @game.market.flaw(@draft.deal) is none {
+    return view.held_back(@game, @draft.deal)
+  }
+
+  @play(:offer(@draft.deal))
 }
 
 fn Session.obey(edit self, word: Word) -> Text {

@@ -196,6 +196,10 @@ pub fn draft(game: Game, deal: Deal) -> Text {
   "Your draft:\n{deal_table(game, game.market.order, deal)}{status}"
 }
 
+pub fn held_back(game: Game, deal: Deal) -> Text {
+  "That line drops your draft's payments, so it wasn't offered.\n{draft(game, deal)}"
+}
+
 pub fn flaw(found: Flaw) -> Text {
   match found {
     :same_order => "An offer has to change the line. Use swap, move or order.\n"
