@@ -33,6 +33,7 @@ These hold for every call that returns. That the game never crashes or hangs is 
 - Only a line that's read as `yes` or as an `offer` can make you later or poorer, and your offer costs you no more time or dates than it says.
 - If your offer is sound, it's struck exactly when every computer herder who can refuse it says yes.
 - You're only asked about a deal when your answer decides it. It's shown against the line as it stands, and accepting strikes that very deal. The figures in its table are only tested.
+- While an offer waits for your answer, a drafting line is turned away and changes nothing.
 - A payment in a draft replaces your last one with that herder, and costs you only the difference.
 - If a line has no `pay` or `ask`, any offer that it makes has the dates that your draft had. One that drops them leaves the line, the purses, the round and the camp's guesses as they were. Any other sound offer on your turn is heard.
 

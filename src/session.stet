@@ -33,6 +33,11 @@ pub fn Session.leave(edit self) -> Text { @play(:leave) }
 
 // Changes the draft, and then shows it or offers it.
 fn Session.redraft(edit self, edits: [Edit], then_offer: Bool) -> Text {
+  // While an offer waits for your answer, the line is turned away and changes nothing.
+  claim if old @game.stage is :awaiting_answer(_) {
+    identical(self, old self) and result.starts_with("Answer the offer first.\n")
+  }
+
   // If a line names no payment, any offer that it makes has the dates that your draft had.
   claim if names_no_payment(edits)
       and @game.hearings.get((old @game).hearings.size) is some(heard) {

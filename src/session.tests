@@ -198,6 +198,17 @@ test "a line that leaves the order alone is only rejected, and an unpaid draft h
     == Deal.unpaid([:chadia, :amina, :you, :bashir, :daoud])
 }
 
+test "while an offer waits for your answer, a drafting line is turned away and changes nothing" {
+  // There may be a draft with payments to lose, too.
+  drafted = each("", "swap b ask b 200")
+  before = after_typing(25, [drafted, "pass"])
+  var session = copy before
+  for typed in ["swap a", "move 3 offer", "order c me a d b", "pay a 5", "ask b 0 offer", "offer"] {
+    expect session.respond(typed) == "Answer the offer first.\nYes, no or counter?\n"
+    expect session == before
+  }
+}
+
 test "each idea can be typed as it's shown, and is worth what it says" {
   var session = Session.new(sample_morning)
   rows = session.respond("ideas").lines().map(row => "{row}")
