@@ -19,7 +19,7 @@
 ## Other rules
 - The trough is full at 6:00, and water that doesn't fit spills. A herd takes 6 minutes to lead up. Its camels then drink 40 litres each, one a minute, and each waits for a whole drink.
 - Urgency is from 1 to 6 dates a minute, and everyone starts with 500 dates.
-- Every morning has a move or swap of yours that gains the camp at least 60 dates in all.
+- A morning is kept if your best move or swap gains the camp at least 60 dates in all, and is otherwise drawn again. A seed always gives the same morning.
 - In each round you may make one offer, and then one computer herder may. They take turns to speak first, and the floor goes to the first who has a deal.
 - You may offer any order. A computer herder only offers to move or swap itself, and never offers a deal that was refused before.
 - Someone who is sped up and pays nothing isn't asked. You're asked only once every computer herder who could refuse has agreed.

@@ -55,6 +55,7 @@ These are about the game's moves and drafts. That what you type makes the right 
 ## What's only tested
 
 - Finishing times, against a minute-by-minute model, for all 120 orders of generated camps.
+- Mornings. One whose best move gains 60 is kept, one that gains 59 isn't, and 1,100 seeds are checked against a record of their mornings.
 - The rounds, against a referee that replays generated games: who speaks first, who is asked, which answers are recorded, and whose answers the camp learns from. It shares the herders' search and their way of learning, which are tested on examples.
 - Secrets, in twin games that differ only in one herder's urgency. If it's a computer herder's, the screens and the guesses match until someone offers or answers differently. If it's yours, the camp acts the same throughout. The lowest and highest claims have no twin: 2 a minute can only mean 1, and 10 only 6.
 - What's printed. The times, dates and gains in offers, the line, the ideas and the results are worked out afresh for generated games. Layout, stories and the best possible line have examples.
