@@ -1,10 +1,7 @@
 # Notes
 
 ## Open questions
-- The spec only says that anyone made later can refuse. Here anyone who would pay can refuse too, since otherwise a deal could help itself to a purse.
-- "Later" and "worse off" are measured from the line as it stands when a deal is offered. So an advantage that was bought can't be taken back without asking, even if the buyer would still be ahead of the original line.
 - Should a rejected line keep the draft that it would have replaced? Today `move 1 offer`, when you're first already, says only that an offer has to change the line, but it drops the draft's payments too. So with seed 4, `swap a ask a 200`, `move 1 offer` and then `swap a offer` still gives your place away for nothing, since by then there are no payments to drop.
-- Is it all right that some claims give the secret away? A claim of 2 a minute can only mean 1, and one of 10 only 6. About three mornings in ten have such a herder. The alternative is never to draw them, which would change the seeds' mornings.
 
 ## Rules that must always hold
 1. Nobody is moved to a later finishing time without agreeing, even someone who keeps their place in line.
@@ -22,9 +19,12 @@
 - A morning is kept if your best move or swap gains the camp at least 60 dates in all, and is otherwise drawn again. A seed always gives the same morning.
 - In each round you may make one offer, and then one computer herder may. They take turns to speak first, and the floor goes to the first who has a deal.
 - You may offer any order. A computer herder only offers to move or swap itself, and never offers a deal that was refused before.
+- Anyone who would pay may refuse, as may anyone who would finish later.
+- "Later" and "worse off" are measured from the line as it stands when a deal is offered. So an advantage that was bought can't be taken back without asking, even if the buyer would still be ahead of the original line.
 - Someone who is sped up and pays nothing isn't asked. You're asked only once every computer herder who could refuse has agreed.
 - A computer herder holds out for a profit that shrinks each round, to one date in the last. "It was close" means that one more date for each minute at stake would have done it.
 - Offers and answers are public, and all four computer herders learn from them. Drafts are private.
+- What can be worked out from a public claim is fair play. So a claim of 2 or 10 a minute may give the true urgency away, since 2 can only mean 1, and 10 only 6.
 - An offer that doesn't change the line, or that someone can't afford, is rejected and costs no turn.
 - An offer is held back if its line has a `swap`, `move` or `order`, has no `pay` or `ask` (even of 0), and replaces a draft that shows dates for anyone. The game says so and shows the new draft, which stands without payments. A line that's rejected gets only the message that rejects it.
 - A payment is rejected until the draft changes the line.
