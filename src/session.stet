@@ -49,6 +49,14 @@ fn Session.redraft(edit self, edits: [Edit], then_offer: Bool) -> Text {
     identical(@game, old @game)
   }
 
+  // An offer that wouldn't change the line is only rejected, and your draft stays as it was.
+  claim if then_offer
+      and old @game.stage is :your_turn
+      and (old @draft).edited(edits, old @game.market.order) returns meant
+      and meant.deal.order == old @game.market.order {
+    identical(self, old self) and result == view.flaw(:same_order)
+  }
+
   // Any other sound draft that you offer on your turn is the next to be heard.
   claim if then_offer
       and old @game.stage is :your_turn
@@ -61,7 +69,10 @@ fn Session.redraft(edit self, edits: [Edit], then_offer: Bool) -> Text {
 
   if @game.stage is not :your_turn { return @out_of_turn() }
   drops_payments = @draft.is_left_unpaid_by(edits)
-  @draft = @draft.edited(edits, @game.market.order) catch snag { return "{snag.message}\n" }
+  edited = @draft.edited(edits, @game.market.order) catch snag { return "{snag.message}\n" }
+  if then_offer and edited.deal.order == @game.market.order { return view.flaw(:same_order) }
+
+  @draft = edited
   if not then_offer { return view.draft(@game, @draft.deal) }
 
   // An offer with a flaw is rejected for that alone.

@@ -198,6 +198,20 @@ test "a line that leaves the order alone is only rejected, and an unpaid draft h
     == Deal.unpaid([:chadia, :amina, :you, :bashir, :daoud])
 }
 
+test "an offer that wouldn't change the line leaves your draft as it was" {
+  before = after_typing(4, ["swap a ask a 200"])
+  var session = copy before
+  typed = each("move 1 offer", "swap a swap a offer", "order me c a b d ask a 0 offer")
+  expect session.respond(typed) == "An offer has to change the line. Use swap, move or order.\n"
+  expect session == before
+  expect session.respond("swap a offer").starts_with(not_offered)
+}
+
+test "an offer that can't be afforded, or a line without offer, still replaces your draft" {
+  (typed, dates) = each(("swap b pay b 501 offer", [-501, 0, 501, 0, 0]), ("move 1", [0; 5]))
+  expect after_typing(4, ["swap a ask a 200", typed]).draft.deal.dates == dates
+}
+
 test "while an offer waits for your answer, a drafting line is turned away and changes nothing" {
   // There may be a draft with payments to lose, too.
   drafted = each("", "swap b ask b 200")
@@ -389,7 +403,9 @@ fn check_offer_in_one_line(session: Session, shuffle: Shuffle?, price: Price?) {
     expect reply == careful.respond("offer")
   }
 
-  expect hasty.game == careful.game and hasty.draft == careful.draft
+  is_same_line = reply.starts_with("An offer has to change the line.")
+  expect hasty.game == careful.game
+  expect hasty.draft == if is_same_line { session.draft } else { careful.draft }
 }
 
 test "offer at the end of a line is held back exactly if that line only drops the payments" (
