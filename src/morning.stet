@@ -1,4 +1,4 @@
-// How a game begins: the well, the herds, the original line and everyone's private urgency.
+// How a day begins: the well, the herds, the original line and everyone's private urgency.
 import random
 import ./line { Camp, Herder, Order, nearby_orders }
 import ./mind { Mind, max_bluff, max_urgency }
@@ -20,12 +20,28 @@ pub fn Morning.total_gain(self, order: Order) -> Int {
   Herder.all.sum(herder => @mind(herder).urgency * @camp.minutes_saved(@order, order, herder))
 }
 
+fn Morning.has_opportunity(self) -> Bool {
+  nearby_orders(@order, :you).any(order => @total_gain(order) >= least_opportunity)
+}
+
 pub fn Morning.from_seed(seed: Int) -> Morning {
   var rng = random.new(seed)
   loop {
     morning = draw(edit rng)
-    yours = nearby_orders(morning.order, :you)
-    if yours.any(order => morning.total_gain(order) >= least_opportunity) { return morning }
+    if morning.has_opportunity() { return morning }
+  }
+}
+
+// Returns the next seed up whose well, herds and line leave an opportunity with these minds, and
+// that morning.
+pub fn Morning.after_seed(last_used: Int, minds: [Mind; 5]) -> (Int, Morning) {
+  claim result.1.minds == minds
+
+  var seed = last_used
+  loop {
+    seed = if seed == Int.max_value() { 0 } else { seed + 1 }
+    morning = Morning { ..Morning.from_seed(seed), minds }
+    if morning.has_opportunity() { return (seed, morning) }
   }
 }
 
