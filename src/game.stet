@@ -1,4 +1,5 @@
-// The rounds of bargaining. In each, you may make one offer, and then one computer herder may.
+// One day's rounds of bargaining. In each, you may make one offer, and then one computer herder
+// may.
 import ./guess { Guess }
 import ./line { Herder, Order, computers }
 import ./market { Deal, Flaw, Market, starting_purse }
@@ -65,6 +66,22 @@ spec fn Game.fortune(self, herder: Herder) -> Int {
   @market.purse(herder) - @morning.minds[Int(herder)].urgency * @market.finish(herder)
 }
 
+// A herder's gain by the record: the worth of the time that the bargains saved, and their dates.
+pub spec fn Game.recorded_gain(self, herder: Herder) -> Int {
+  spec saved = @morning.camp.finish(@morning.order, herder)
+    - @morning.camp.finish(order_after(@morning.order, @hearings), herder)
+  @morning.minds[Int(herder)].urgency * saved + net_dates(@hearings, herder)
+}
+
+// It's your turn in round 1, nothing has been offered or refused, and everyone has 500 dates.
+pub spec fn Game.is_fresh(self) -> Bool {
+  @round == 1
+    and @stage is :your_turn
+    and @hearings.is_empty()
+    and @market.order == @morning.order
+    and @market.purses == [500; 5]
+}
+
 pub spec fn spares_you(before: Market, after: Market) -> Bool {
   after.finish(:you) <= before.finish(:you) and after.purse(:you) >= before.purse(:you)
 }
@@ -104,11 +121,23 @@ pub fn Game.new(morning: Morning) -> Game {
   Game { morning, market: Market.open(morning.camp, morning.order), guesses }
 }
 
+// The next day's game, in which the camp remembers what it has guessed.
+pub fn Game.followed_by(self, morning: Morning) -> Game {
+  Game { morning, market: Market.open(morning.camp, morning.order), guesses: @guesses }
+}
+
+// How much better off a herder is than in the original line.
+pub fn Game.gain(self, herder: Herder) -> Int {
+  claim result == @recorded_gain(herder)
+
+  @morning.gain(@market.order, herder, @market.purse(herder) - starting_purse)
+}
+
 // Makes your move, and plays on until it's up to you again. A move that fails changes nothing.
 pub fn Game.play(edit self, move: Move) {
   // Only your own offer or your acceptance can make you later or poorer.
   claim move is :offer(_) | :accept or spares_you(old @market, @market)
-  claim if fails { identical(self, old self) }
+  claim if fails or old @stage is :over { identical(self, old self) }
 
   // Your offer costs you no more time and no more dates than it says.
   claim if move is :offer(deal) and not spares_you(old @market, @market) {

@@ -47,6 +47,21 @@ test "the computer herders make bargains among themselves" {
   expect game.hearings.any(hearing => hearing.is_settled)
 }
 
+test "a deal that was refused on an earlier day may be offered again" {
+  var morning = copy sample_morning
+  morning.camp.camels = [18, 2, 5, 12, 8]
+  var yesterday = Game.new(morning)
+  yesterday.play(:pass)
+  :awaiting_answer(refused) = copy yesterday.stage else panic("Amina wants to pass you")
+  yesterday.play(:refuse)
+
+  // Without what it learned from your refusal, the camp has no reason to offer anything else.
+  yesterday.guesses = Game.new(morning).guesses
+  var today = yesterday.followed_by(morning)
+  today.play(:pass)
+  expect today.stage == :awaiting_answer(refused)
+}
+
 test "the computer herders can't see your urgency" (seed: Int) {
   morning = Morning.from_seed(seed)
   var other = copy morning

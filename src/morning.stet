@@ -1,7 +1,7 @@
 // How a day begins: the well, the herds, the original line and everyone's private urgency.
 import random
 import ./line { Camp, Herder, Order, nearby_orders }
-import ./mind { Mind, max_bluff, max_urgency }
+import ./mind { Mind, Terms, max_bluff, max_urgency }
 import ./well { Camels, Well }
 
 // One herd comes from each band, so that the sizes differ, and by enough to matter.
@@ -14,6 +14,11 @@ const least_opportunity = 60
 pub data Morning { camp: Camp, order: Order, minds: [Mind; 5] }
 
 pub fn Morning.mind(self, herder: Herder) -> Mind { @minds[Int(herder)] }
+
+// How much better off a herder is than in the original line, having received this many dates.
+pub fn Morning.gain(self, order: Order, herder: Herder, dates: Int) -> Int {
+  @mind(herder).gain(Terms { minutes_saved: @camp.minutes_saved(@order, order, herder), dates })
+}
 
 // What the time that an order saves is worth to all five together, against the original line.
 pub fn Morning.total_gain(self, order: Order) -> Int {

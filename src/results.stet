@@ -1,8 +1,6 @@
 // The reckoning after the bargaining. This is the only place where true urgencies are shown.
 import ./game { Game, Hearing }
 import ./line { Herder, Order, all_orders }
-import ./market { starting_purse }
-import ./mind { Terms }
 import ./morning { Morning }
 import ./tales
 import ./view { clock, columns, signed, time_change }
@@ -27,16 +25,6 @@ pub fn report(game: Game) -> Text {
   "{text}\n{standings(game)}\n{summary(game)}"
 }
 
-// How much better off a herder is than in the original line, having received this many dates.
-fn gain(morning: Morning, order: Order, herder: Herder, dates: Int) -> Int {
-  minutes_saved = morning.camp.minutes_saved(morning.order, order, herder)
-  morning.mind(herder).gain(Terms { minutes_saved, dates })
-}
-
-fn final_gain(game: Game, herder: Herder) -> Int {
-  gain(game.morning, game.market.order, herder, game.market.purse(herder) - starting_purse)
-}
-
 // Compares the line after a bargain with the original. `received` covers every bargain so far.
 fn bargain_table(morning: Morning, bargain: Hearing, received: [Int; 5]) -> Text {
   deal = bargain.proposal.deal
@@ -45,8 +33,8 @@ fn bargain_table(morning: Morning, bargain: Hearing, received: [Int; 5]) -> Text
   ]
   for place, herder in deal.order {
     net_dates = received[Int(herder)]
-    net_gain = gain(morning, deal.order, herder, net_dates)
-    gain_before = gain(morning, bargain.order_before, herder, net_dates - deal.dates[Int(herder)])
+    net_gain = morning.gain(deal.order, herder, net_dates)
+    gain_before = morning.gain(bargain.order_before, herder, net_dates - deal.dates[Int(herder)])
     rows.push([
       "{place + 1}",
       "{herder.title}",
@@ -64,11 +52,11 @@ fn bargain_table(morning: Morning, bargain: Hearing, received: [Int; 5]) -> Text
 
 fn standings(game: Game) -> Text {
   var rows: List<List<Text>> = [["Herder", "Gain", "Claimed", "Truly", "The real reason"]]
-  for herder in Herder.all.sorted_by(herder => -final_gain(game, herder)) {
+  for herder in Herder.all.sorted_by(herder => -game.gain(herder)) {
     mind = game.morning.mind(herder)
     rows.push([
       "{herder.title}",
-      signed(final_gain(game, herder)),
+      signed(game.gain(herder)),
       view.claim_of(game, herder),
       "{mind.urgency}/min",
       "{tales.reason(herder, mind.urgency)}",
@@ -103,13 +91,13 @@ fn summary(game: Game) -> Text {
 }
 
 fn your_result(game: Game) -> Text {
-  yours = final_gain(game, :you)
+  yours = game.gain(:you)
   if yours == 0 { return "You leave no better and no worse off than you came." }
   if yours < 0 {
     return "You leave {(-yours).with_noun("date")} worse off than you came."
   }
 
-  ahead = Herder.all.count(herder => final_gain(game, herder) > yours)
+  ahead = Herder.all.count(herder => game.gain(herder) > yours)
   rank = if ahead == 0 { "Nobody bargained better!" } else { "{ahead} of the others did better." }
   "You leave {yours.with_noun("date")} better off than you came. {rank}"
 }

@@ -1,0 +1,93 @@
+import ./game { OutOfTurn }
+import ./market { Market }
+import ./model { finishing_times }
+import ./samples { sample_morning }
+
+fn from_seed(seed: Int, length: Days) -> Season {
+  Season.new(Morning.from_seed(seed), seed, length)
+}
+
+// What you do when it's up to you. You never offer.
+type Choice = accept | refuse | end_day
+
+fn Season.choose(edit self, choice: Choice) {
+  @play(match (choice, @today.stage) {
+    (:end_day, _) => :leave
+    (_, :your_turn) => :pass
+    (:accept, _) => :accept
+    (:refuse, _) => :refuse
+  })
+}
+
+fn Season.refuse_all_day(edit self) {
+  while @today.stage is not :over { @choose(:refuse) }
+}
+
+test "a new day starts afresh, with the guesses that the last one ended with" (seed: Int) {
+  var season = from_seed(seed, 2)
+  season.refuse_all_day()
+  yesterday = season.today
+  season.begin_next_day()
+
+  today = season.today
+  expect season.day() == 2 and season.earlier == [yesterday]
+  expect today.round == 1 and today.stage is :your_turn and today.hearings.is_empty()
+  expect today.market == Market.open(today.morning.camp, today.morning.order)
+  expect today.guesses == yesterday.guesses
+}
+
+test "each day's seed is the next one up from the last that was used" {
+  // With seed 28's urgencies, seed 29 isn't worth playing.
+  var season = from_seed(28, 3)
+  minds = season.today.morning.minds
+  for seed in [30, 31] {
+    season.play(:leave)
+    season.begin_next_day()
+    expect season.today.morning == Morning { ..Morning.from_seed(seed), minds }
+  }
+}
+
+test "a season is over after its last day, or once it's stopped" {
+  length = each(1..=7)
+  var season = Season.new(sample_morning, 0, length)
+  for day in 1..=length {
+    expect season.day() == day and not season.is_over() and not season.is_between_days()
+    var stopped = copy season
+    stopped.stop()
+    expect stopped.is_over() and stopped.days().size == day
+
+    season.play(:leave)
+    expect season.play(:pass) fails OutOfTurn {}
+    expect season.is_over() == (day == length)
+    if season.is_between_days() { season.begin_next_day() }
+  }
+}
+
+fn modeled_gain(game: Game, herder: Herder) -> Int {
+  i = Int(herder)
+  saved = finishing_times(game.morning.camp, game.morning.order)[i]
+    - finishing_times(game.morning.camp, game.market.order)[i]
+  saved * game.morning.minds[i].urgency + game.market.purses[i] - 500
+}
+
+test "finished days stay as they ended, and their gains add up to the season's" (
+  seed: Int,
+  length: Days,
+  choices: [Choice; 24],
+) {
+  var season = from_seed(seed, length), finished = List<Game>()
+  for choice in choices {
+    if season.is_over() { break }
+    season.choose(choice)
+    if season.is_between_days() {
+      finished.push(season.today)
+      season.begin_next_day()
+    }
+
+    expect season.days() == finished + [season.today]
+    for herder in Herder.all {
+      expect season.gain(herder) == season.days().sum(game => modeled_gain(game, herder))
+      expect herder == :you or season.gain(herder) >= 0
+    }
+  }
+}
