@@ -123,7 +123,7 @@ pub fn Game.new(morning: Morning) -> Game {
 
 // The next day's game, in which the camp remembers what it has guessed.
 pub fn Game.followed_by(self, morning: Morning) -> Game {
-  Game { morning, market: Market.open(morning.camp, morning.order), guesses: @guesses }
+  Game { morning, market: Market.open(morning.camp, morning.order), guesses: copy @guesses }
 }
 
 // How much better off a herder is than in the original line.

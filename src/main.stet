@@ -3,6 +3,7 @@ import cli
 import io
 import ./morning { Morning }
 import ./results
+import ./season { Season }
 import ./session { Session }
 import ./view
 
@@ -20,8 +21,8 @@ fn main() -> u8 {
 }
 
 fn play(seed: Int) {
-  var session = Session.new(Morning.from_seed(seed)), input = io.stdin()
-  io.write_stdout(view.opening(session.game, seed) + view.prompt(session.game))
+  var session = Session.new(Season.new(Morning.from_seed(seed), seed, 1)), input = io.stdin()
+  io.write_stdout(view.opening(session.season.today, seed) + view.prompt(session.season.today))
   while not session.is_over() {
     reply = if input.read_line() is some(typed) {
       session.respond(typed.utf8_lossy())
@@ -32,5 +33,5 @@ fn play(seed: Int) {
     io.write_stdout(reply)
   }
 
-  io.write_stdout(results.report(session.game))
+  io.write_stdout(results.report(session.season.today))
 }

@@ -1,83 +1,88 @@
 // Turns each line that the player types into moves, and returns what to print.
 import ./command { Command, Edit, Word }
 import ./draft { Draft, names_no_payment }
-import ./game { Game, Move, Proposal, spares_you }
+import ./game { Move, Proposal, spares_you }
 import ./market
-import ./morning { Morning }
+import ./season { Season }
 import ./view
 
-pub type Session { pub readonly game: Game, draft: Draft }
+pub type Session { pub readonly season: Season, draft: Draft }
 
-pub fn Session.new(morning: Morning) -> Session {
-  Session { game: Game.new(morning), draft: Draft.unpaid(morning.order) }
+pub fn Session.new(season: Season) -> Session {
+  Session { season, draft: Draft.unpaid(season.today.market.order) }
 }
 
-pub fn Session.is_over(self) -> Bool { @game.stage is :over }
+pub fn Session.is_over(self) -> Bool { @season.is_over() }
 
 spec fn gives_consent(parsed: Command) -> Bool { parsed is :word(:yes) | :draft(_, true) }
 
 pub fn Session.respond(edit self, typed: Str) -> Text {
   // Only a line that's read as yes or as an offer can make you later or poorer.
-  claim spares_you(old @game.market, @game.market)
+  claim spares_you(old @season.today.market, @season.today.market)
     or (command.parse(typed) returns meant and gives_consent(meant))
 
   parsed = command.parse(typed) catch mistake { return "{mistake.message}\n" }
   match parsed {
-    :blank => view.prompt(@game)
+    :blank => view.prompt(@season.today)
     :word(word) => @obey(word)
     :draft(edits, then_offer) => @redraft(edits, then_offer)
   }
 }
 
-pub fn Session.leave(edit self) -> Text { @play(:leave) }
+pub fn Session.leave(edit self) -> Text {
+  @season.stop()
+  ""
+}
 
 // Changes the draft, and then shows it or offers it.
 fn Session.redraft(edit self, edits: [Edit], then_offer: Bool) -> Text {
   // While an offer waits for your answer, the line is turned away and changes nothing.
-  claim if old @game.stage is :awaiting_answer(_) {
+  claim if old @season.today.stage is :awaiting_answer(_) {
     identical(self, old self) and result.starts_with("Answer the offer first.\n")
   }
 
   // If a line names no payment, any offer that it makes has the dates that your draft had.
   claim if names_no_payment(edits)
-      and @game.hearings.get((old @game).hearings.size) is some(heard) {
+      and @season.today.hearings.get((old @season.today).hearings.size) is some(heard) {
     heard.proposal.deal.dates == (old @draft).deal.dates
   }
 
   // A line that drops your draft's payments, and gives none of its own, leaves the game as it was.
   claim if not edits.is_empty() and names_no_payment(edits) and (old @draft).deal.dates != [0; 5] {
-    identical(@game, old @game)
+    identical(@season, old @season)
   }
 
   // An offer that wouldn't change the line is only rejected, and your draft stays as it was.
   claim if then_offer
-      and old @game.stage is :your_turn
-      and (old @draft).edited(edits, old @game.market.order) returns meant
-      and meant.deal.order == old @game.market.order {
+      and old @season.today.stage is :your_turn
+      and (old @draft).edited(edits, old @season.today.market.order) returns meant
+      and meant.deal.order == old @season.today.market.order {
     identical(self, old self) and result == view.flaw(:same_order)
   }
 
   // Any other sound draft that you offer on your turn is the next to be heard.
   claim if then_offer
-      and old @game.stage is :your_turn
+      and old @season.today.stage is :your_turn
       and (edits.is_empty() or not names_no_payment(edits) or (old @draft).deal.dates == [0; 5])
-      and (old @draft).edited(edits, old @game.market.order) returns meant
-      and (old @game).market.is_sound(meant.deal) {
-    @game.hearings.get((old @game).hearings.size) is some(heard)
+      and (old @draft).edited(edits, old @season.today.market.order) returns meant
+      and (old @season.today).market.is_sound(meant.deal) {
+    @season.today.hearings.get((old @season.today).hearings.size) is some(heard)
       and heard.proposal == Proposal { proposer: :you, deal: meant.deal }
   }
 
-  if @game.stage is not :your_turn { return @out_of_turn() }
+  if @season.today.stage is not :your_turn { return @out_of_turn() }
   drops_payments = @draft.is_left_unpaid_by(edits)
-  edited = @draft.edited(edits, @game.market.order) catch snag { return "{snag.message}\n" }
-  if then_offer and edited.deal.order == @game.market.order { return view.flaw(:same_order) }
+  edited = @draft.edited(edits, @season.today.market.order) catch snag { return "{snag.message}\n" }
+  if then_offer and edited.deal.order == @season.today.market.order {
+    return view.flaw(:same_order)
+  }
 
   @draft = edited
-  if not then_offer { return view.draft(@game, @draft.deal) }
+  if not then_offer { return view.draft(@season.today, @draft.deal) }
 
   // An offer with a flaw is rejected for that alone.
-  if drops_payments and @game.market.flaw(@draft.deal) is none {
-    return view.held_back(@game, @draft.deal)
+  if drops_payments and @season.today.market.flaw(@draft.deal) is none {
+    return view.held_back(@season.today, @draft.deal)
   }
 
   @play(:offer(@draft.deal))
@@ -86,81 +91,83 @@ fn Session.redraft(edit self, edits: [Edit], then_offer: Bool) -> Text {
 fn Session.obey(edit self, word: Word) -> Text {
   match word {
     :help => view.help
-    :ideas => view.ideas(@game)
-    :line => view.line_table(@game)
+    :ideas => view.ideas(@season.today)
+    :line => view.line_table(@season.today)
     :quit => @leave()
     :pass => @play(:pass)
     :yes => @play(:accept)
     :no => @play(:refuse)
     :counter => {
-      :awaiting_answer(proposal) = @game.stage else return @out_of_turn()
+      :awaiting_answer(proposal) = @season.today.stage else return @out_of_turn()
       @draft = Draft.countering(proposal)
       report = @play(:refuse)
-      if @is_over() { report } else { report + view.draft(@game, @draft.deal) }
+      if @is_over() { report } else { report + view.draft(@season.today, @draft.deal) }
     }
   }
 }
 
 fn Session.out_of_turn(self) -> Text {
-  reason = if @game.stage is :your_turn {
+  reason = if @season.today.stage is :your_turn {
     "Nobody is waiting for your answer."
   } else {
     "Answer the offer first."
   }
 
-  "{reason}\n{view.prompt(@game)}"
+  "{reason}\n{view.prompt(@season.today)}"
 }
 
 // Makes the move, and reports all that follows from it.
 fn Session.play(edit self, move: Move) -> Text {
-  claim move is :offer(_) | :accept or spares_you(old @game.market, @game.market)
+  claim move is :offer(_) | :accept or spares_you(old @season.today.market, @season.today.market)
 
   // An offer that now awaits your answer is shown, and against the line that it would change.
-  claim if old @game.stage is :your_turn and @game.stage is :awaiting_answer(waiting) {
-    result.contains(view.proposal(@game, @game.market.order, waiting))
+  claim if old @season.today.stage is :your_turn
+      and @season.today.stage is :awaiting_answer(waiting) {
+    result.contains(view.proposal(@season.today, @season.today.market.order, waiting))
   }
 
   // Your sound offer is the next to be heard, and any other changes nothing.
   claim if move is :offer(deal) {
-    if old @game.stage is :your_turn and (old @game).market.is_sound(deal) {
-      @game.hearings.get((old @game).hearings.size) is some(next)
+    if old @season.today.stage is :your_turn and (old @season.today).market.is_sound(deal) {
+      @season.today.hearings.get((old @season.today).hearings.size) is some(next)
         and next.proposal == Proposal { proposer: :you, deal }
     } else {
       identical(self, old self)
     }
   }
 
-  heard = @game.hearings.size
-  @game.play(move) catch e {
+  heard = @season.today.hearings.size
+  @season.play(move) catch e {
     return match e {
       market.Flaw(flaw) => view.flaw(flaw)
       game.OutOfTurn(_) => @out_of_turn()
     }
   }
 
+  today = @season.today
   var report = ""
-  for hearing in @game.hearings[heard..] {
+  for hearing in today.hearings[heard..] {
     // A proposal that the player has just answered is already on the screen.
     if move is not :accept | :refuse {
-      report.add("\n" + view.proposal(@game, hearing.order_before, hearing.proposal))
+      report.add("\n" + view.proposal(today, hearing.order_before, hearing.proposal))
     }
 
     report.add(view.verdict(hearing))
   }
 
-  has_computer_spoken = @game.hearings[heard..].any(hearing => hearing.proposal.proposer != :you)
-  if @game.stage is :awaiting_answer(proposal) {
-    report.add("\n" + view.proposal(@game, @game.market.order, proposal))
+  has_computer_spoken = today.hearings[heard..].any(hearing => hearing.proposal.proposer != :you)
+  if today.stage is :awaiting_answer(proposal) {
+    report.add("\n" + view.proposal(today, today.market.order, proposal))
   } else if move is not :leave and not has_computer_spoken {
     report.add("\nThe others have nothing to offer this round.\n")
   }
 
   // Comparing orders wouldn't do, since a second bargain can put the line back as it was.
-  if @game.hearings[heard..].any(hearing => hearing.is_settled) {
+  if today.hearings[heard..].any(hearing => hearing.is_settled) {
     // The draft's payments were meant for the old line.
-    @draft = Draft.unpaid(@game.market.order)
-    if not @is_over() { report.add("\n" + view.line_table(@game)) }
+    @draft = Draft.unpaid(today.market.order)
+    if not @is_over() { report.add("\n" + view.line_table(today)) }
   }
 
-  if @is_over() { report } else { report + "\n" + view.prompt(@game) }
+  if @is_over() { report } else { report + "\n" + view.prompt(today) }
 }

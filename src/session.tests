@@ -1,16 +1,21 @@
-import ./game { Hearing, Proposal }
+import ./game { Game, Hearing, Proposal }
 import ./line { Herder, Order, Place, computers, moved, nearby_orders }
 import ./market { Deal }
 import ./mind { Bluff, Mind, Urgency, rounds }
 import ./model { finishing_times, squeezed, time_of_day, with_sign }
+import ./morning { Morning }
 import ./results
 import ./samples { by_name, sample_morning }
+
+fn one_day(morning: Morning) -> Session { Session.new(Season.new(morning, 0, 1)) }
+
+fn Session.game(self) -> Game { @season.today }
 
 // With two camels behind your eighteen, Amina offers to pass you as soon as she may speak.
 fn blocking_amina() -> Session {
   var morning = copy sample_morning
   morning.camp.camels = [18, 2, 5, 12, 8]
-  Session.new(morning)
+  one_day(morning)
 }
 
 fn awaiting_answer() -> Session {
@@ -20,13 +25,13 @@ fn awaiting_answer() -> Session {
 }
 
 test "drafting costs no turn, and tells the camp nothing" {
-  var session = Session.new(sample_morning)
+  var session = one_day(sample_morning)
   expect session.respond("swap b ask b 200").starts_with("Your draft:\n")
-  expect session.game == Game.new(sample_morning)
+  expect session.game() == Game.new(sample_morning)
 }
 
 test "payments adjust the draft, and a rearrangement starts a new one" {
-  var session = Session.new(sample_morning)
+  var session = one_day(sample_morning)
   _ = session.respond("swap b ask b 200")
   _ = session.respond("ask b 190 ask a 5")
   expect session.draft.deal
@@ -36,9 +41,9 @@ test "payments adjust the draft, and a rearrangement starts a new one" {
 }
 
 test "a payment that comes before any rearrangement isn't shown as drafted" {
-  var session = Session.new(Morning.from_seed(4))
+  var session = one_day(Morning.from_seed(4))
   expect not session.respond("ask amina 200").contains("you gain 200")
-  expect session.draft.deal == Deal.unpaid(session.game.market.order)
+  expect session.draft.deal == Deal.unpaid(session.game().market.order)
 }
 
 test "a refused draft is kept for haggling, and a settled one is cleared" {
@@ -47,29 +52,29 @@ test "a refused draft is kept for haggling, and a settled one is cleared" {
   _ = session.respond("no")
   expect session.draft.deal.dates == [290, -290, 0, 0, 0]
   expect session.respond("ask a 20 offer").contains("Amina agrees.\nThe bargain is struck.\n")
-  expect session.draft.deal == Deal.unpaid(session.game.market.order)
+  expect session.draft.deal == Deal.unpaid(session.game().market.order)
 }
 
 test "a computer herder's bargain drops your draft, and the new line is shown" {
   // Amina needs your yes only if you're in her way.
   is_asked = each(false, true)
-  var session = if is_asked { blocking_amina() } else { Session.new(sample_morning) }
+  var session = if is_asked { blocking_amina() } else { one_day(sample_morning) }
   _ = session.respond("swap d pay d 9")
   var reply = session.respond("pass")
   if is_asked { reply = session.respond("yes") }
 
-  expect session.game.market.order != by_name
-  expect session.draft.deal == Deal.unpaid(session.game.market.order)
-  expect reply.contains(view.line_table(session.game))
+  expect session.game().market.order != by_name
+  expect session.draft.deal == Deal.unpaid(session.game().market.order)
+  expect reply.contains(view.line_table(session.game()))
 }
 
 test "a settled draft is dropped even if the next bargain puts the line back" {
-  var session = Session.new(Morning.from_seed(45))
+  var session = one_day(Morning.from_seed(45))
   reply = session.respond("swap a c pay a 100 offer")
-  expect session.game.hearings.map(hearing => hearing.is_settled) == [true, true]
-  expect session.game.market.order == session.game.morning.order
+  expect session.game().hearings.map(hearing => hearing.is_settled) == [true, true]
+  expect session.game().market.order == session.game().morning.order
 
-  expect reply.contains(view.line_table(session.game))
+  expect reply.contains(view.line_table(session.game()))
   expect session.respond("offer").starts_with("An offer has to change the line.")
 }
 
@@ -84,36 +89,36 @@ test "a line that can't be obeyed says why, and changes nothing" {
     ("counter", "Nobody is waiting for your answer."),
     ("sing", "I don't know that command."),
   )
-  var session = Session.new(sample_morning)
+  var session = one_day(sample_morning)
   expect session.respond(typed).starts_with(reply)
-  expect session.game == Game.new(sample_morning)
+  expect session.game() == Game.new(sample_morning)
 }
 
 test "only yes accepts an offer" {
   var session = awaiting_answer()
   _ = session.respond(each("no", "counter", "quit", "pass", "offer", "", "yes please", "line"))
-  expect session.game.market.order == by_name
+  expect session.game().market.order == by_name
 }
 
 test "yes strikes the bargain, and counter makes it your draft" {
   var accepting = awaiting_answer(), countering = awaiting_answer()
   expect accepting.respond("yes").contains("The bargain is struck.\n")
   expect countering.respond("counter").contains("No deal.\n")
-  expect countering.draft.deal == accepting.game.hearings[0].proposal.deal
-  expect accepting.game.market.order == countering.draft.deal.order
+  expect countering.draft.deal == accepting.game().hearings[0].proposal.deal
+  expect accepting.game().market.order == countering.draft.deal.order
 }
 
 test "asking for more in a counter gets you more, whoever else is paid" {
   // Amina offers you 65 dates, and Bashir 35.
-  var session = Session.new(Morning.from_seed(25))
+  var session = one_day(Morning.from_seed(25))
   for typed in ["pass", "counter", "ask amina 80 offer"] { _ = session.respond(typed) }
 
-  expect session.game.hearings[0].proposal.deal.dates == [65, -100, 35, 0, 0]
-  expect session.game.hearings[1].proposal.deal.dates == [80, -115, 35, 0, 0]
+  expect session.game().hearings[0].proposal.deal.dates == [65, -100, 35, 0, 0]
+  expect session.game().hearings[1].proposal.deal.dates == [80, -115, 35, 0, 0]
 }
 
 fn after_typing(seed: Int, lines: [Str]) -> Session {
-  var session = Session.new(Morning.from_seed(seed))
+  var session = one_day(Morning.from_seed(seed))
   for typed in lines { _ = session.respond(typed) }
   session
 }
@@ -133,21 +138,21 @@ test "a line that drops the draft's payments shows the new draft, and doesn't of
     Nobody can refuse this. Type offer to make it so.
 
     """
-  expect session.game == Game.new(Morning.from_seed(4))
+  expect session.game() == Game.new(Morning.from_seed(4))
 }
 
 test "a draft that was held back stands, and offer then offers it without payments" {
   var session = after_typing(4, ["swap a ask a 200"])
   expect session.respond("swap a offer").starts_with(not_offered)
   expect session.respond("offer").contains("The bargain is struck.\n")
-  expect session.game.hearings[0].round == 1
-  expect session.game.hearings[0].proposal.deal
+  expect session.game().hearings[0].round == 1
+  expect session.game().hearings[0].proposal.deal
     == Deal.unpaid([:amina, :chadia, :you, :bashir, :daoud])
 }
 
 test "the payments of a countered draft hold an offer back" {
   var session = after_typing(25, ["pass", "counter"])
-  game = session.game
+  game = session.game()
   expect session.respond("move 3 offer") == not_offered + """
     Your draft:
          Herder  Done          Change  Dates
@@ -159,12 +164,12 @@ test "the payments of a countered draft hold an offer back" {
     Nobody can refuse this. Type offer to make it so.
 
     """
-  expect session.game == game
+  expect session.game() == game
 }
 
 test "the payments of a refused offer hold the next one back" {
   var session = after_typing(12, ["swap a pay a 1 offer"])
-  game = session.game
+  game = session.game()
   expect session.respond("swap b offer") == not_offered + """
     Your draft:
          Herder  Done          Change  Dates
@@ -176,14 +181,14 @@ test "the payments of a refused offer hold the next one back" {
     It needs a yes from Bashir. Use pay, ask or offer.
 
     """
-  expect session.game == game
+  expect session.game() == game
 }
 
 test "a payment of 0 is one of the line's own, so the line is offered" {
   var session = after_typing(4, ["swap a ask a 200"])
   expect session.respond("move 3 ask a 0 offer").starts_with("\nYou offer:\n")
-  expect session.game.hearings[0].is_settled
-  expect session.game.hearings[0].proposal.deal
+  expect session.game().hearings[0].is_settled
+  expect session.game().hearings[0].proposal.deal
     == Deal.unpaid([:chadia, :amina, :you, :bashir, :daoud])
 }
 
@@ -193,8 +198,8 @@ test "a line that leaves the order alone is only rejected, and an unpaid draft h
     == "An offer has to change the line. Use swap, move or order.\n"
   expect session.respond("move 2").starts_with("Your draft:\n")
   expect session.respond("move 3 offer").starts_with("\nYou offer:\n")
-  expect session.game.hearings[0].is_settled
-  expect session.game.hearings[0].proposal.deal
+  expect session.game().hearings[0].is_settled
+  expect session.game().hearings[0].proposal.deal
     == Deal.unpaid([:chadia, :amina, :you, :bashir, :daoud])
 }
 
@@ -224,13 +229,13 @@ test "while an offer waits for your answer, a drafting line is turned away and c
 }
 
 test "each idea can be typed as it's shown, and is worth what it says" {
-  var session = Session.new(sample_morning)
+  var session = one_day(sample_morning)
   rows = session.respond("ideas").lines().map(row => "{row}")
   expect rows.size == 10
   for row in rows[2..9] {
     [verb, target, worth, ..] = row.words().list() else panic("a short row")
     _ = session.respond("{verb} {target}")
-    expect worth.to_int() == 3 * session.game.market.minutes_saved(session.draft.deal.order, :you)
+    expect worth.to_int() == 3 * session.game().market.minutes_saved(session.draft.deal.order, :you)
   }
 }
 
@@ -254,20 +259,20 @@ test "whatever is typed, only offer or yes can delay you or cost you dates" (
   seed: Int,
   lines: List<(Phrase, Phrase?)>,
 ) {
-  var session = Session.new(Morning.from_seed(seed))
+  var session = one_day(Morning.from_seed(seed))
   for (first, second) in lines {
     if session.is_over() { break }
-    before = session.game.market
+    before = session.game().market
     expect not session.respond("{first.text} {second?.text else ""}").is_empty()
 
-    after = session.game.market
+    after = session.game().market
     if (second else first) is not :offer | :yes {
       expect after.finish(:you) <= before.finish(:you) and after.purse(:you) >= before.purse(:you)
     }
   }
 
   _ = session.leave()
-  expect results.report(session.game).contains("You leave")
+  expect results.report(session.game()).contains("You leave")
 }
 
 // The only way on from a draft that leaves the line alone is to start a new one.
@@ -275,12 +280,12 @@ test "whatever is typed, a draft only has payments if it changes the line" (
   seed: Int,
   lines: List<(Phrase, Phrase?)>,
 ) {
-  var session = Session.new(Morning.from_seed(seed))
+  var session = one_day(Morning.from_seed(seed))
   for (first, second) in lines {
     if session.is_over() { break }
     _ = session.respond("{first.text} {second?.text else ""}")
     deal = session.draft.deal
-    expect deal.order != session.game.market.order or deal.dates == [0; 5]
+    expect deal.order != session.game().market.order or deal.dates == [0; 5]
   }
 }
 
@@ -302,16 +307,16 @@ fn draft_for(game: Game, turn: Turn) -> Text {
 
 // What a player types in all six rounds, looking around before each decision.
 fn whole_game(morning: Morning, turns: [Turn; rounds]) -> List<Text> {
-  var session = Session.new(morning), lines = List<Text>()
+  var session = one_day(morning), lines = List<Text>()
   for turn in turns {
-    drafted = draft_for(session.game, turn)
+    drafted = draft_for(session.game(), turn)
     _ = session.respond(drafted)
-    can_offer = session.game.market.flaw(session.draft.deal) is none
+    can_offer = session.game().market.flaw(session.draft.deal) is none
     decision = if turn.offers and can_offer { "offer" } else { "pass" }
     _ = session.respond(decision)
     lines += ["line", "ideas", drafted, decision]
 
-    if session.game.stage is :awaiting_answer(_) {
+    if session.game().stage is :awaiting_answer(_) {
       _ = session.respond(turn.reply.name)
       lines += ["line", "ideas", turn.reply.name]
     }
@@ -348,11 +353,11 @@ test "pay and ask only move dates between you and the herder that they name" (
   haggles: [Haggle; 5],
 ) {
   morning = Morning.from_seed(seed)
-  var session = Session.new(morning)
+  var session = one_day(morning)
   for typed in whole_game(morning, turns) {
     if typed == "line"
-        and session.game.round < rounds
-        and session.game.stage is :awaiting_answer(Proposal { proposer, deal }) {
+        and session.game().round < rounds
+        and session.game().stage is :awaiting_answer(Proposal { proposer, deal }) {
       var countering = copy session, owed = [0; 5]
       _ = countering.respond("counter")
       owed[Int(proposer)] = -deal.dates[0]
@@ -393,18 +398,18 @@ fn check_offer_in_one_line(session: Session, shuffle: Shuffle?, price: Price?) {
   is_held = shuffle is not none
     and price is none
     and session.draft.deal.dates.any(dates => dates != 0)
-    and careful.draft.deal.order != session.game.market.order
+    and careful.draft.deal.order != session.game().market.order
   if not is_drafted {
     expect reply == shown
   } else if is_held {
     expect reply == not_offered + shown
-    expect hasty.game == session.game and hasty.draft.deal.dates == [0; 5]
+    expect hasty.game() == session.game() and hasty.draft.deal.dates == [0; 5]
   } else {
     expect reply == careful.respond("offer")
   }
 
   is_same_line = reply.starts_with("An offer has to change the line.")
-  expect hasty.game == careful.game
+  expect hasty.game() == careful.game()
   expect hasty.draft == if is_same_line { session.draft } else { careful.draft }
 }
 
@@ -415,10 +420,10 @@ test "offer at the end of a line is held back exactly if that line only drops th
   price: Price,
 ) {
   morning = Morning.from_seed(seed)
-  var session = Session.new(morning)
+  var session = one_day(morning)
   for typed in whole_game(morning, turns) {
     // These come as a turn begins, and once the turn's own draft has been typed.
-    if session.game.stage is :your_turn and typed is "line" | "offer" | "pass" {
+    if session.game().stage is :your_turn and typed is "line" | "offer" | "pass" {
       check_offer_in_one_line(session, shuffle, none)
       check_offer_in_one_line(session, shuffle, price)
       check_offer_in_one_line(session, none, price)
@@ -522,38 +527,38 @@ test "each offer and answer is shown once, with the minutes and dates that were 
   turns: [Turn; rounds],
 ) {
   morning = Morning.from_seed(seed)
-  var session = Session.new(morning)
+  var session = one_day(morning)
   for typed in whole_game(morning, turns) {
     before = session
     reply = session.respond(typed)
     if typed is "offer" | "pass" | "yes" | "no" | "counter" {
-      var expected = expected_report(before.game, session.game)
+      var expected = expected_report(before.game(), session.game())
       if typed == "counter"
-          and before.game.round < 6
-          and before.game.stage is :awaiting_answer(refused) {
-        expected += squeezed(view.draft(session.game, refused.deal))
+          and before.game().round < 6
+          and before.game().stage is :awaiting_answer(refused) {
+        expected += squeezed(view.draft(session.game(), refused.deal))
       }
 
       expect squeezed(reply) == expected
     } else {
-      expect session.game == before.game
+      expect session.game() == before.game()
     }
 
     // What you offer is the draft, on the terms that the draft showed.
     if typed == "offer" {
-      expect session.game.hearings[before.game.hearings.size].proposal.deal == before.draft.deal
-      expect reply.lines()[2..8] == view.draft(before.game, before.draft.deal).lines()[1..7]
+      expect session.game().hearings[before.game().hearings.size].proposal.deal == before.draft.deal
+      expect reply.lines()[2..8] == view.draft(before.game(), before.draft.deal).lines()[1..7]
     }
   }
 }
 
 fn check_line(edit session: Session) {
   rows = squeezed(session.respond("line"))
-  market = session.game.market
+  market = session.game().market
   times = finishing_times(market.camp, market.order)
   for place, herder in market.order {
     i = Int(herder)
-    Mind { urgency, bluff } = session.game.morning.minds[i]
+    Mind { urgency, bluff } = session.game().morning.minds[i]
     claimed = if herder == :you { "" } else { " {urgency + bluff}/min" }
     row = rows.lines()[place + 1]
     expect row.starts_with(
@@ -566,14 +571,14 @@ fn check_line(edit session: Session) {
 // Types each idea as it's shown, and expects a draft that does to everyone what the idea said.
 fn check_ideas(edit session: Session) {
   rows = squeezed(session.respond("ideas")).lines().map(row => "{row}")
-  (camp, order) = (session.game.market.camp, session.game.market.order)
+  (camp, order) = (session.game().market.camp, session.game().market.order)
   before = finishing_times(camp, order)
   var drafted = List<Order>()
   for row in rows[2..rows.size - 1] {
     words = row.words().list()
     _ = session.respond(words[..2].join(" "))
     after = finishing_times(camp, session.draft.deal.order)
-    expect words[2].to_int() == session.game.morning.minds[0].urgency * (before[0] - after[0])
+    expect words[2].to_int() == session.game().morning.minds[0].urgency * (before[0] - after[0])
     for i in 0..5 { expect words[3 + i].to_int() == before[i] - after[i] }
     drafted.push(session.draft.deal.order)
   }
@@ -586,11 +591,11 @@ test "the line, the ideas and a new draft all go by the line as it stands" (
   turns: [Turn; rounds],
 ) {
   morning = Morning.from_seed(seed)
-  var session = Session.new(morning)
+  var session = one_day(morning)
   for typed in whole_game(morning, turns) {
     if typed == "line" {
       check_line(edit session)
-    } else if typed == "ideas" and session.game.stage is :your_turn {
+    } else if typed == "ideas" and session.game().stage is :your_turn {
       check_ideas(edit session)
     } else {
       _ = session.respond(typed)
@@ -616,13 +621,16 @@ test "until a herder acts on its urgency, neither you nor the camp can tell it f
 }
 
 fn compare_until_the_talk_differs(morning: Morning, twin: Morning, lines: [Text]) {
-  var one = Session.new(morning), other = Session.new(twin)
-  expect view.opening(one.game, 1) == view.opening(other.game, 1)
+  var one = one_day(morning), other = one_day(twin)
+  expect view.opening(one.game(), 1) == view.opening(other.game(), 1)
   for typed in lines {
     (reply, other_reply) = (one.respond(typed), other.respond(typed))
-    if one.game.hearings != other.game.hearings or one.game.stage != other.game.stage { return }
+    if one.game().hearings != other.game().hearings or one.game().stage != other.game().stage {
+      return
+    }
+
     expect reply == other_reply
-    expect one.game.guesses == other.game.guesses
+    expect one.game().guesses == other.game().guesses
   }
 }
 
@@ -635,10 +643,11 @@ test "whatever you offer and answer, the camp acts the same for any urgency of y
   var twin = copy morning
   twin.minds[0] = yours
 
-  var one = Session.new(morning), other = Session.new(twin)
+  var one = one_day(morning), other = one_day(twin)
   for typed in whole_game(morning, turns) {
     _ = one.respond(typed)
     _ = other.respond(typed)
-    expect one.game.hearings == other.game.hearings and one.game.guesses == other.game.guesses
+    expect one.game().hearings == other.game().hearings
+      and one.game().guesses == other.game().guesses
   }
 }
