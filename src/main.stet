@@ -33,5 +33,5 @@ fn play(seed: Int) {
     io.write_stdout(reply)
   }
 
-  io.write_stdout(results.report(session.season.today))
+  io.write_stdout(results.report(session.season))
 }

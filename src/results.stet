@@ -2,12 +2,28 @@
 import ./game { Game, Hearing }
 import ./line { Herder, Order, all_orders }
 import ./morning { Morning }
+import ./season { Season }
 import ./tales
 import ./view { clock, columns, signed, time_change }
 
-pub fn report(game: Game) -> Text {
-  var text = "\nRESULTS\n\nThe original line was {view.names(game.morning.order)}.\n"
-  var received = [0; 5]
+pub fn report(season: Season) -> Text {
+  var text = "\nRESULTS\n"
+  for index, game in season.days() {
+    original = "The original line was {view.names(game.morning.order)}.\n"
+    heading = if season.length == 1 {
+      original
+    } else {
+      "Day {index + 1}. {original}{best_line(game.morning)}\n"
+    }
+
+    text.add("\n{heading}{bargains_of(game)}")
+  }
+
+  "{text}\n{standings(season)}\n{summary(season)}"
+}
+
+fn bargains_of(game: Game) -> Text {
+  var text = "", received = [0; 5]
   bargains = game.hearings.filter(hearing => hearing.is_settled)
   if bargains.is_empty() { text.add("No bargain was struck, so it stands.\n") }
   for index, bargain in bargains {
@@ -22,7 +38,7 @@ pub fn report(game: Game) -> Text {
     text.add(bargain_table(game.morning, bargain, received))
   }
 
-  "{text}\n{standings(game)}\n{summary(game)}"
+  text
 }
 
 // Compares the line after a bargain with the original. `received` covers every bargain so far.
@@ -50,14 +66,14 @@ fn bargain_table(morning: Morning, bargain: Hearing, received: [Int; 5]) -> Text
   columns("llrrrrrr", rows)
 }
 
-fn standings(game: Game) -> Text {
+fn standings(season: Season) -> Text {
   var rows: List<List<Text>> = [["Herder", "Gain", "Claimed", "Truly", "The real reason"]]
-  for herder in Herder.all.sorted_by(herder => -game.gain(herder)) {
-    mind = game.morning.mind(herder)
+  for herder in Herder.all.sorted_by(herder => -season.gain(herder)) {
+    mind = season.today.morning.mind(herder)
     rows.push([
       "{herder.title}",
-      signed(game.gain(herder)),
-      view.claim_of(game, herder),
+      signed(season.gain(herder)),
+      view.claim_of(season.today, herder),
       "{mind.urgency}/min",
       "{tales.reason(herder, mind.urgency)}",
     ])
@@ -70,34 +86,37 @@ fn best_order(morning: Morning) -> Order {
   all_orders().max_by(order => morning.total_gain(order)) else panic("there are 120 orders")
 }
 
-fn summary(game: Game) -> Text {
-  morning = game.morning
-  best = best_order(morning)
-  total = morning.total_gain(game.market.order)
-  camp = if total == morning.total_gain(best) {
+fn best_line(morning: Morning) -> Text { "The best line was {view.names(best_order(morning))}." }
+
+fn summary(season: Season) -> Text {
+  today = season.today
+  total = Herder.all.sum(herder => season.gain(herder))
+  possible = season.days().sum(game => game.morning.total_gain(best_order(game.morning)))
+  camp = if total == possible {
     "Together you gained {total}, and no line could have done better."
+  } else if season.length == 1 {
+    "Together you gained {total} of a possible {possible}.\n{best_line(today.morning)}"
   } else {
-    "Together you gained {total} of a possible {morning.total_gain(best)}.\n"
-      + "The best line was {view.names(best)}."
+    "Together you gained {total} of a possible {possible}."
   }
 
-  guess = game.guesses[Int(Herder.you)].urgency().to_fixed(1)
+  guess = today.guesses[Int(Herder.you)].urgency().to_fixed(1)
   """
     {camp}
-    They guessed that your minute was worth {guess}, and it was {morning.mind(:you).urgency}.
-    {your_result(game)}
+    They guessed that your minute was worth {guess}, and it was {today.morning.mind(:you).urgency}.
+    {your_result(season)}
 
     """
 }
 
-fn your_result(game: Game) -> Text {
-  yours = game.gain(:you)
+fn your_result(season: Season) -> Text {
+  yours = season.gain(:you)
   if yours == 0 { return "You leave no better and no worse off than you came." }
   if yours < 0 {
     return "You leave {(-yours).with_noun("date")} worse off than you came."
   }
 
-  ahead = Herder.all.count(herder => game.gain(herder) > yours)
+  ahead = Herder.all.count(herder => season.gain(herder) > yours)
   rank = if ahead == 0 { "Nobody bargained better!" } else { "{ahead} of the others did better." }
   "You leave {yours.with_noun("date")} better off than you came. {rank}"
 }

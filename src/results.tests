@@ -4,15 +4,15 @@ import ./model { change, finishing_times, squeezed, time_of_day, with_sign }
 import ./samples { by_name, sample_morning }
 
 // You trade places with Bashir for this many dates, and stop once the others have had their turn.
-fn after_selling_for(price: Int) -> Game {
-  var game = Game.new(sample_morning)
-  game.play(:offer(Deal {
+fn after_selling_for(price: Int) -> Season {
+  var season = Season.new(sample_morning, 0, 1)
+  season.play(:offer(Deal {
     order: swapped(by_name, :you, :bashir),
     dates: [price, 0, -price, 0, 0],
   }))
 
-  game.play(:leave)
-  game
+  season.stop()
+  season
 }
 
 test "each bargain is compared with the original line" {
@@ -66,17 +66,19 @@ test "a later bargain shows its own gain, and the running total against the orig
   expect rows[2] == "  2  You         6:11  6:19     8 min later       +130      +106        +74"
 }
 
-// Passes every turn, and answers each round's offer as told.
-fn played_out(morning: Morning, accepts: [Bool; 6]) -> Game {
-  var game = Game.new(morning)
-  for accept in accepts {
-    game.play(:pass)
-    if game.stage is :awaiting_answer(_) {
-      game.play(if accept { :accept } else { :refuse })
+// Passes every turn of every day, and answers each round's offer as told.
+fn played_out(take season: Season, accepts: [Bool; 6]) -> Season {
+  while not season.is_over() {
+    if season.is_between_days() { season.begin_next_day() }
+    for accept in accepts {
+      season.play(:pass)
+      if season.today.stage is :awaiting_answer(_) {
+        season.play(if accept { :accept } else { :refuse })
+      }
     }
   }
 
-  game
+  season
 }
 
 // Adds up each herder's gain a bargain at a time, and expects the report to agree at each.
@@ -114,11 +116,13 @@ test "the results add up every bargain, and rank everyone by the total" (
   seed: Int,
   accepts: [Bool; 6],
 ) {
-  game = played_out(Morning.from_seed(seed), accepts)
-  text = squeezed(report(game))
-  gains = check_bargains(game, text)
+  season = played_out(Season.new(Morning.from_seed(seed), seed, 1), accepts)
+  text = squeezed(report(season))
+  check_totals(season, text, check_bargains(season.today, text))
+}
 
-  rows = squeezed(standings(game))
+fn check_totals(season: Season, text: Str, gains: [Int; 5]) {
+  rows = squeezed(standings(season))
   for rank, herder in Herder.all.sorted_by(herder => -gains[Int(herder)]) {
     expect rows.lines()[2 + rank].starts_with("{herder.title} {with_sign(gains[Int(herder)])} ")
   }
@@ -132,7 +136,44 @@ test "the results add up every bargain, and rank everyone by the total" (
 
 test "a line that was the best already is said to be" {
   morning = Morning { ..sample_morning, order: [:bashir, :daoud, :you, :amina, :chadia] }
-  text = report(played_out(morning, [false; 6]))
+  text = report(played_out(Season.new(morning, 0, 1), [false; 6]))
   expect text.contains("No bargain was struck, so it stands.\n")
   expect text.contains("Together you gained 0, and no line could have done better.\n")
+}
+
+// Tries every order, and returns what the best one gains the camp, and all that gain as much.
+fn best_lines(morning: Morning) -> (Int, List<Order>) {
+  original = finishing_times(morning.camp, morning.order)
+  totals = all_orders().map(order => {
+    times = finishing_times(morning.camp, order)
+    (order, List.filled_by(5, i => (original[i] - times[i]) * morning.minds[i].urgency).sum())
+  })
+
+  most = totals.map(pair => pair.1).max() else panic("there are 120 orders")
+  (most, totals.filter(pair => pair.1 == most).map(pair => pair.0))
+}
+
+test "a season's results give each day by itself, and then the totals" (
+  seed: Int,
+  length: season.Days,
+  accepts: [Bool; 6],
+) {
+  season = played_out(Season.new(Morning.from_seed(seed), seed, max(length, 2)), accepts)
+  text = squeezed(report(season))
+  parts = text.split_text("\nDay ").list()
+  expect parts.size == season.length + 1 and parts[0] == "RESULTS"
+
+  var gains = [0; 5], possible = 0
+  for index, game in season.days() {
+    part = parts[index + 1] + "\n"
+    (most, best) = best_lines(game.morning)
+    expect part.lines()[0] == "{index + 1}. The original line was {view.names(game.morning.order)}."
+    expect best.any(order => part.lines()[1] == "The best line was {view.names(order)}.")
+    for i, gain in check_bargains(game, part) { gains[i] += gain }
+    possible += most
+  }
+
+  check_totals(season, text, gains)
+  expect text.count("The best line") == season.length
+  expect text.contains(" of a possible {possible}.\nThey guessed") == (gains.sum() < possible)
 }

@@ -272,7 +272,7 @@ test "whatever is typed, only offer or yes can delay you or cost you dates" (
   }
 
   _ = session.leave()
-  expect results.report(session.game()).contains("You leave")
+  expect results.report(session.season).contains("You leave")
 }
 
 // The only way on from a draft that leaves the line alone is to start a new one.
