@@ -10,7 +10,7 @@ pub type Edit =
   | payment(Herder, Int)  // what that herder receives from the player, or pays if it's negative
 
 // The commands that are one word.
-pub type Word = pass | yes | no | counter | ideas | line | help | quit
+pub type Word = pass | yes | no | counter | ideas | line | help | next | quit
 
 pub type Command = draft(edits: List<Edit>, then_offer: Bool) | word(Word) | blank
 

@@ -5,6 +5,7 @@ expect parse("PASS") == :word(:pass)
 expect parse("y") == :word(:yes)
 expect parse("n") == :word(:no)
 expect parse("?") == :word(:help)
+expect parse("Next") == :word(:next)
 expect parse("offer") == :draft([], then_offer: true)
 expect parse("swap Amina") == drafting(:swap(:amina, :you))
 expect parse("swap a d") == drafting(:swap(:amina, :daoud))
@@ -17,6 +18,8 @@ expect parse("swap b pay b 30 ask c 5 offer")
 
 expect parse("dance") fails Mistake.unknown
 expect parse("yes please") fails Mistake.not_alone
+expect parse("next day") fails Mistake.not_alone
+expect parse("swap a next") fails Mistake.not_alone
 expect parse("offer swap a") fails Mistake.after_offer
 expect parse("swap") fails Mistake.no_herder
 expect parse("move me 0") fails Mistake.no_place

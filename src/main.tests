@@ -49,3 +49,29 @@ test "an offer that's waiting isn't accepted by quit, by what follows it, or by 
 test "a bad option is reported" with scenarios {
   with_game(() => { expect run_command("--seed camel").exit_code == 2 })
 }
+
+test "a season has 1 to 7 days" with scenarios {
+  with_game(() => {
+    for days in ["0", "8", "-1", "two", "1.5", "99999999999999999999"] {
+      refused = run_command("--seed 7 --days {days}")
+      expect refused.exit_code == 2 and refused.stdout == "" and refused.stderr.contains("--days")
+    }
+
+    longest = run_command("--seed 7 --days 7", input: "next\n".repeat(8))
+    expect longest.stdout.contains("\nDay 7 of 7. Round 1 of 6.")
+    expect longest.stdout.count(" is over. ") == 6
+
+    expect run_command("--seed 7 --days 1", input: until_chadia_asks)
+      == run_command("--seed 7", input: until_chadia_asks)
+  })
+}
+
+test "quit or the input's end stops the season on the day that it has reached" with scenarios {
+  with_game(() => {
+    for ending in ["", "quit\n", "quit\nnext\n"] {
+      shown = run_command("--seed 7 --days 3", input: until_chadia_asks + ending).stdout
+      expect shown.contains("Yes, no or counter?\n\nRESULTS\n\nDay 1. The original line was ")
+      expect shown.count("\nBargain ") == 4 and not shown.contains("Day 2")
+    }
+  })
+}

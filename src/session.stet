@@ -18,15 +18,30 @@ spec fn gives_consent(parsed: Command) -> Bool { parsed is :word(:yes) | :draft(
 
 pub fn Session.respond(edit self, typed: Str) -> Text {
   // Only a line that's read as yes or as an offer can make you later or poorer.
-  claim spares_you(old @season.today.market, @season.today.market)
+  claim spares_you(old @season.today.market, @season.game_after((old @season).earlier.size).market)
     or (command.parse(typed) returns meant and gives_consent(meant))
 
+  // No line changes a day that's finished.
+  claim @season.keeps_finished_days_of(old @season)
+
   parsed = command.parse(typed) catch mistake { return "{mistake.message}\n" }
-  match parsed {
-    :blank => view.prompt(@season.today)
+  reply = match parsed {
+    :blank => view.prompt(@season)
     :word(word) => @obey(word)
     :draft(edits, then_offer) => @redraft(edits, then_offer)
   }
+
+  if @season.is_between_days() { reply + @begin_next_day() } else { reply }
+}
+
+fn Session.begin_next_day(edit self) -> Text {
+  proved require @season.is_between_days()
+  claim @draft.deal.order == @season.today.market.order and @draft.deal.dates == [0; 5]
+
+  evening = view.end_of_day(@season)
+  @season.begin_next_day()
+  @draft = Draft.unpaid(@season.today.market.order)
+  "\n{evening}\n{view.start_of_day(@season)}\n{view.prompt(@season)}"
 }
 
 pub fn Session.leave(edit self) -> Text {
@@ -93,6 +108,7 @@ fn Session.obey(edit self, word: Word) -> Text {
     :help => view.help
     :ideas => view.ideas(@season.today)
     :line => view.line_table(@season.today)
+    :next => @play(:leave)
     :quit => @leave()
     :pass => @play(:pass)
     :yes => @play(:accept)
@@ -101,7 +117,11 @@ fn Session.obey(edit self, word: Word) -> Text {
       :awaiting_answer(proposal) = @season.today.stage else return @out_of_turn()
       @draft = Draft.countering(proposal)
       report = @play(:refuse)
-      if @is_over() { report } else { report + view.draft(@season.today, @draft.deal) }
+      if @season.today.stage is :over {
+        report
+      } else {
+        report + view.draft(@season.today, @draft.deal)
+      }
     }
   }
 }
@@ -113,7 +133,7 @@ fn Session.out_of_turn(self) -> Text {
     "Answer the offer first."
   }
 
-  "{reason}\n{view.prompt(@season.today)}"
+  "{reason}\n{view.prompt(@season)}"
 }
 
 // Makes the move, and reports all that follows from it.
@@ -166,8 +186,8 @@ fn Session.play(edit self, move: Move) -> Text {
   if today.hearings[heard..].any(hearing => hearing.is_settled) {
     // The draft's payments were meant for the old line.
     @draft = Draft.unpaid(today.market.order)
-    if not @is_over() { report.add("\n" + view.line_table(today)) }
+    if today.stage is not :over { report.add("\n" + view.line_table(today)) }
   }
 
-  if @is_over() { report } else { report + "\n" + view.prompt(today) }
+  if today.stage is :over { report } else { report + "\n" + view.prompt(@season) }
 }

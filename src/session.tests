@@ -622,7 +622,7 @@ test "until a herder acts on its urgency, neither you nor the camp can tell it f
 
 fn compare_until_the_talk_differs(morning: Morning, twin: Morning, lines: [Text]) {
   var one = one_day(morning), other = one_day(twin)
-  expect view.opening(one.game(), 1) == view.opening(other.game(), 1)
+  expect view.opening(one.season, 1) == view.opening(other.season, 1)
   for typed in lines {
     (reply, other_reply) = (one.respond(typed), other.respond(typed))
     if one.game().hearings != other.game().hearings or one.game().stage != other.game().stage {
@@ -650,4 +650,29 @@ test "whatever you offer and answer, the camp acts the same for any urgency of y
     expect one.game().hearings == other.game().hearings
       and one.game().guesses == other.game().guesses
   }
+}
+
+fn season_after(seed: Int, length: season.Days, lines: [Str]) -> Session {
+  var session = Session.new(Season.new(Morning.from_seed(seed), seed, length))
+  for typed in lines { _ = session.respond(typed) }
+  session
+}
+
+test "next drops a waiting offer and your draft, and the camp learns nothing" {
+  var session = season_after(25, 2, ["swap b ask b 200", "pass"])
+  before = session.game()
+  expect before.stage is :awaiting_answer(_)
+  expect session.respond("next").starts_with("\nDay 1 is over. Your gain is 0 today, and 0 so far.")
+
+  yesterday = session.season.earlier[0]
+  expect yesterday.hearings.is_empty() and yesterday.market == before.market
+  expect session.game().guesses == before.guesses
+  expect session.draft == Draft.unpaid(session.game().morning.order)
+  expect session.respond("yes")
+    .starts_with("Nobody is waiting for your answer.\nDay 2 of 2. Round 1")
+}
+
+test "on the last day, next goes straight to the results" {
+  var session = season_after(25, 1, [each("", "pass")])
+  expect session.respond("next") == "" and session.is_over()
 }

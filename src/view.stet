@@ -4,6 +4,7 @@ import ./game { Game, Hearing, Proposal }
 import ./line { Camp, Herder, Order, computers, moved, nearby_orders, place_of }
 import ./market { Deal, Flaw }
 import ./mind { Terms, max_bluff, rounds }
+import ./season { Season }
 import ./tales
 import ./well { Turn }
 
@@ -30,6 +31,7 @@ pub const help = """
   At any time:
     ideas               compare your simple moves
     line                show the line again
+    next                end the day, and go on to the next if there is one
     quit                stop bargaining, and see the results
   In the line, Claims is what a herder says a minute is worth in dates, and
   Finds is the water in the trough when their herd steps up.
@@ -61,10 +63,11 @@ pub fn columns(alignments: Str, rows: [List<Text>]) -> Text {
   unicode.format_table(rows, sides).lines().map(row => "  {row.trim_end()}\n").join("")
 }
 
-pub fn opening(game: Game, seed: Int) -> Text {
+pub fn opening(season: Season, seed: Int) -> Text {
+  game = season.today
   source = game.market.camp.well
   urgency = game.morning.mind(:you).urgency
-  """
+  text = """
     TURNS AT THE TROUGH (seed {seed})
 
     Five herders reach the well at dawn. The trough holds {source.capacity} litres and refills
@@ -80,6 +83,25 @@ pub fn opening(game: Game, seed: Int) -> Text {
     Type ideas to see your options, or help for the commands.
 
 
+    """
+  if season.length == 1 { return text }
+  text + "The season has {season.length} days. Everyone's hurry stays the same throughout.\n\n"
+}
+
+// Only your own gain is shown, since the others' would give their urgencies away.
+pub fn end_of_day(season: Season) -> Text {
+  "Day {season.day()} is over. Your gain is {signed(season.today.gain(:you))} today, "
+    + "and {signed(season.gain(:you))} so far.\n"
+}
+
+pub fn start_of_day(season: Season) -> Text {
+  source = season.today.market.camp.well
+  """
+    DAY {season.day()}
+
+    The trough holds {source.capacity} litres and refills at {source.flow} a minute.
+
+    {line_table(season.today)}
     """
 }
 
@@ -231,11 +253,14 @@ pub fn verdict(hearing: Hearing) -> Text {
 }
 
 // Says what the game is waiting for.
-pub fn prompt(game: Game) -> Text {
+pub fn prompt(season: Season) -> Text {
+  game = season.today
   match game.stage {
     :your_turn => {
       guess = game.guesses[Int(Herder.you)].urgency().to_fixed(1)
-      "Round {game.round} of {rounds}. They guess that your minute is worth {guess}. Your move?\n"
+      day = if season.length == 1 { "" } else { "Day {season.day()} of {season.length}. " }
+      "{day}Round {game.round} of {rounds}. "
+        + "They guess that your minute is worth {guess}. Your move?\n"
     }
     :awaiting_answer(_) => if game.round < rounds {
       "Yes, no or counter?\n"

@@ -35,12 +35,12 @@ test "a herder's true urgency can't be told from their claim" {
   var other = copy sample_morning
   other.minds[1] = mind.Mind { urgency: 4, bluff: 1 }
   deal = Deal { order: swapped(by_name, :amina, :daoud), dates: [-9, 9, 0, 0, 0] }
-  expect opening(Game.new(other), 1) == opening(Game.new(sample_morning), 1)
+  expect opening(Season.new(other, 1, 1), 1) == opening(Season.new(sample_morning, 1, 1), 1)
   expect draft(Game.new(other), deal) == draft(Game.new(sample_morning), deal)
 }
 
 test "the opening has your reason and their stories, but not their reasons" {
-  text = opening(Game.new(sample_morning), 1)
+  text = opening(Season.new(sample_morning, 1, 1), 1)
   expect text.contains("you have a long ride before the heat.\nEach minute is worth 3 dates")
   expect text.contains("Amina   \"I have forty wedding guests to feed.\"")
   expect not text.contains("draughts")
