@@ -12,7 +12,7 @@ pub type Edit =
 // The commands that are one word.
 pub type Word = pass | yes | no | counter | ideas | line | help | next | quit
 
-pub type Command = draft(edits: List<Edit>, then_offer: Bool) | word(Word) | blank
+pub type Command = draft(edits: List<Edit>, then_offer: Bool) | word(Word) | notes(Herder) | blank
 
 pub table Mistake | message: Str {
   unknown         | "I don't know that command. Type help to see them all."
@@ -23,6 +23,7 @@ pub table Mistake | message: Str {
   no_amount       | "Give a whole number of dates that the camp could pay, as in: pay amina 20"
   not_everyone    | "Name each of the five herders once, as in: order c me a d b"
   self_payment    | "Name the other herder. Your own share is whatever balances the rest."
+  whose_notes     | "Name one of the other herders, as in: notes amina"
 }
 
 pub fn parse(text: Str) -> Command {
@@ -30,6 +31,7 @@ pub fn parse(text: Str) -> Command {
   var words = Words { items: lower.words().list() }
   if words.items.is_empty() { return :blank }
   if words.items is [only] and single_word(only) is some(word) { return :word(word) }
+  if words.items[0] == "notes" { return :notes(other_herder(words.items[1..])) }
 
   var edits = List<Edit>()
   while words.next() is some(verb) {
@@ -60,6 +62,11 @@ table herder_named(name: Str) -> Herder? {
   "c" or "chadia" => :chadia
   "d" or "daoud"  => :daoud
   else            => none
+}
+
+fn other_herder(names: [Str]) -> Herder {
+  if names is [name] and herder_named(name) is some(herder) and herder != :you { return herder }
+  fail Mistake.whose_notes
 }
 
 type Words { items: List<Str>, at: Size = 0 }

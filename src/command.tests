@@ -6,6 +6,8 @@ expect parse("y") == :word(:yes)
 expect parse("n") == :word(:no)
 expect parse("?") == :word(:help)
 expect parse("Next") == :word(:next)
+expect parse("notes a") == :notes(:amina)
+expect parse(" Notes, Daoud") == :notes(:daoud)
 expect parse("offer") == :draft([], then_offer: true)
 expect parse("swap Amina") == drafting(:swap(:amina, :you))
 expect parse("swap a d") == drafting(:swap(:amina, :daoud))
@@ -30,9 +32,14 @@ expect parse("pay me 5") fails Mistake.self_payment
 expect parse("pay a -5") fails Mistake.no_amount
 expect parse("ask a 99999999999999999999") fails Mistake.no_amount
 
+test "notes are on exactly one of the other herders" {
+  names = each("", "me", "you", "a b", "a a", "a me", "zara", "a offer")
+  expect parse("notes {names}") fails Mistake.whose_notes
+}
+
 const vocabulary = [
   "", "y", "yes", "n", "no", "?", "counter", "pass", "quit", "offer", "swap", "move", "pay", "ask",
-  "a", "me", "1",
+  "next", "notes", "a", "me", "1",
 ]
 
 test "no line of up to three words is read as consent unless it says so" {

@@ -24,9 +24,13 @@ pub fn Session.respond(edit self, typed: Str) -> Text {
   // No line changes a day that's finished.
   claim @season.keeps_finished_days_of(old @season)
 
+  // Reading notes changes nothing.
+  claim if command.parse(typed) returns meant and meant is :notes(_) { identical(self, old self) }
+
   parsed = command.parse(typed) catch mistake { return "{mistake.message}\n" }
   reply = match parsed {
     :blank => view.prompt(@season)
+    :notes(herder) => return view.notes(@season, herder)
     :word(word) => @obey(word)
     :draft(edits, then_offer) => @redraft(edits, then_offer)
   }

@@ -676,3 +676,25 @@ test "on the last day, next goes straight to the results" {
   var session = season_after(25, 1, [each("", "pass")])
   expect session.respond("next") == "" and session.is_over()
 }
+
+test "an offer is noted once it's decided, and never if it's dropped" {
+  (typed, is_decided) = each(("yes", true), ("no", true), ("counter", true), ("next", false))
+  var session = season_after(25, 2, ["pass"])
+  expect session.respond("notes a") == "There are no notes on Amina yet.\n"
+  expect session.respond("notes b") == "There are no notes on Bashir yet.\n"
+
+  _ = session.respond(typed)
+  expect session.respond("notes a").ends_with("102 min earlier   -100   1.0  offered\n")
+    == is_decided
+  expect session.respond("notes b").ends_with("10 min later    +35   3.5  agreed\n") == is_decided
+  expect session.respond("notes c") == "There are no notes on Chadia yet.\n"
+}
+
+test "a herder who would pay and gain no time has a note without a rate" {
+  expect after_typing(4, ["swap a ask d 9 offer"]).respond("notes d") == """
+    Daoud claims 3/min.
+      Day  Round  Change  Dates  Rate  Said
+        1      1    same     -9        refused
+
+    """
+}

@@ -4,6 +4,7 @@ import ./game { Game, Hearing, Proposal }
 import ./line { Camp, Herder, Order, computers, moved, nearby_orders, place_of }
 import ./market { Deal, Flaw }
 import ./mind { Terms, max_bluff, rounds }
+import ./notes { notes_on, rate_in_tenths }
 import ./season { Season }
 import ./tales
 import ./well { Turn }
@@ -31,6 +32,7 @@ pub const help = """
   At any time:
     ideas               compare your simple moves
     line                show the line again
+    notes amina         see what Amina has offered and answered so far
     next                end the day, and go on to the next if there is one
     quit                stop bargaining, and see the results
   In the line, Claims is what a herder says a minute is worth in dates, and
@@ -250,6 +252,25 @@ pub fn verdict(hearing: Hearing) -> Text {
   }
 
   text + if hearing.is_settled { "The bargain is struck.\n" } else { "No deal.\n" }
+}
+
+pub fn notes(season: Season, herder: Herder) -> Text {
+  noted = notes_on(season, herder)
+  if noted.is_empty() { return "There are no notes on {herder.title} yet.\n" }
+
+  var rows: List<List<Text>> = [["Day", "Round", "Change", "Dates", "Rate", "Said"]]
+  for note in noted {
+    rows.push([
+      "{note.day}",
+      "{note.round}",
+      time_change(note.terms.minutes_saved),
+      signed(note.terms.dates),
+      if rate_in_tenths(note.terms) is some(tenths) { "{tenths / 10}.{tenths % 10}" } else { "" },
+      "{note.said.name}",
+    ])
+  }
+
+  "{herder.title} claims {claim_of(season.today, herder)}.\n{columns("rrrrrl", rows)}"
 }
 
 // Says what the game is waiting for.

@@ -50,3 +50,5 @@ test "a deal that doesn't touch you has no remark about you" {
   deal = Deal.unpaid(swapped(by_name, :chadia, :daoud))
   expect draft(Game.new(sample_morning), deal).contains("You     6:11            same\n")
 }
+
+expect help.contains("\n  notes amina ") and help.contains("\n  next ")
