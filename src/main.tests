@@ -75,3 +75,28 @@ test "quit or the input's end stops the season on the day that it has reached" w
     }
   })
 }
+
+// Each game has what's typed in NAME.in, and all that's printed in NAME.out.
+const transcripts = embed "transcripts/"
+
+fn transcript(name: Str) -> Text {
+  (_, bytes) = transcripts.first_where(file => file.0 == name) else panic("no such transcript")
+  bytes.utf8_lossy()
+}
+
+test "whole games print what their transcripts say" with scenarios {
+  (name, options) = each(
+    ("two_whole_days", "--seed 7 --days 2"),
+    ("next_and_skipped_seed", "--seed 28 --days 3"),
+    ("counter_in_last_round", "--seed 24 --days 3"),
+    ("dropped_offer", "--seed 25 --days 2"),
+    ("notes_in_one_day", "--seed 4 --days 1"),
+    ("largest_seed", "--seed 9223372036854775807 --days 2"),
+    ("kept_draft", "--seed 4"),
+  )
+  with_game(() => {
+    played = run_command(options, input: transcript("{name}.in"))
+    expect played.exit_code == 0 and played.stderr == ""
+    expect played.stdout == transcript("{name}.out")
+  })
+}

@@ -1,0 +1,10 @@
+pass
+pass
+pass
+yes
+pass
+pass
+pass
+counter
+offer
+pass

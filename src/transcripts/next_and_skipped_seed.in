@@ -1,0 +1,5 @@
+move 3 pay a 20
+next
+offer
+next
+next
