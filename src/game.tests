@@ -191,9 +191,14 @@ fn Referee.hear(edit self, round: Round, proposal: Proposal, yours: Answer) -> B
   answers[0] is not none
 }
 
-// Plays a whole game beside the referee, and expects them to agree after every round.
 fn refereed(morning: Morning, turns: [Turn; rounds]) -> Game {
   var game = Game.new(morning), referee = Referee.new(morning)
+  play_day(edit game, edit referee, turns)
+  game
+}
+
+// Plays a whole day beside the referee, and expects them to agree after every round.
+fn play_day(edit game: Game, edit referee: Referee, turns: [Turn; rounds]) {
   for round in 1..=rounds {
     expect game.round == round and game.stage is :your_turn
     turn = turns[round - 1]
@@ -215,11 +220,25 @@ fn refereed(morning: Morning, turns: [Turn; rounds]) -> Game {
   }
 
   expect game.stage is :over
-  game
 }
 
 test "a game goes as the referee says" (seed: Int, turns: [Turn; rounds]) {
   _ = refereed(Morning.from_seed(seed), turns)
+}
+
+test "later days go as a referee says who only remembers the guesses" (
+  seed: i32,
+  days: [[Turn; rounds]; 3],
+) {
+  first = Morning.from_seed(seed)
+  var game = Game.new(first), referee = Referee.new(first)
+  for index, turns in days {
+    play_day(edit game, edit referee, turns)
+
+    morning = Morning { ..Morning.from_seed(Int(seed) + index + 1), minds: first.minds }
+    game = game.followed_by(morning)
+    referee = Referee { ..Referee.new(morning), guesses: referee.guesses }
+  }
 }
 
 test "the referee agrees in games that have every kind of ending to a late proposal" {

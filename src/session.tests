@@ -305,9 +305,16 @@ fn draft_for(game: Game, turn: Turn) -> Text {
   typed
 }
 
-// What a player types in all six rounds, looking around before each decision.
 fn whole_game(morning: Morning, turns: [Turn; rounds]) -> List<Text> {
-  var session = one_day(morning), lines = List<Text>()
+  var session = one_day(morning)
+  lines = whole_day(edit session, turns)
+  expect session.is_over()
+  lines
+}
+
+// What a player types in all six rounds, looking around before each decision.
+fn whole_day(edit session: Session, turns: [Turn; rounds]) -> List<Text> {
+  var lines = List<Text>()
   for turn in turns {
     drafted = draft_for(session.game(), turn)
     _ = session.respond(drafted)
@@ -322,7 +329,6 @@ fn whole_game(morning: Morning, turns: [Turn; rounds]) -> List<Text> {
     }
   }
 
-  expect session.is_over()
   lines
 }
 
@@ -697,4 +703,156 @@ test "a herder who would pay and gain no time has a note without a rate" {
         1      1    same     -9        refused
 
     """
+}
+
+// A day that's cut short has `next` in place of its line with this number.
+type LineNumber = Int where 0 <= it < 40
+data DayPlan { turns: [Turn; rounds], cut_at: LineNumber? }
+
+fn whole_season(take session: Session, plans: [DayPlan]) -> List<Text> {
+  var lines = List<Text>()
+  for DayPlan { turns, cut_at } in plans {
+    var rehearsal = copy session
+    var day = whole_day(edit rehearsal, turns)
+    if cut_at is some(at) and at < day.size {
+      day.truncate(at)
+      day.push("next")
+    }
+
+    for typed in day { _ = session.respond(typed) }
+    lines += day
+  }
+
+  expect session.is_over()
+  lines
+}
+
+test "a day ends with your gain and the new line, and nothing of the old line or draft" (
+  seed: Int,
+  plans: [DayPlan; 3],
+) {
+  var session = season_after(seed, 3, []), finished = List<Game>(), so_far = 0
+  for typed in whole_season(session, plans) {
+    before = session.game()
+    reply = session.respond(typed)
+    if session.season.earlier.size > finished.size {
+      ended = session.season.earlier[finished.size]
+      finished.push(ended)
+      saved = finishing_times(ended.morning.camp, ended.morning.order)[0]
+        - finishing_times(ended.morning.camp, ended.market.order)[0]
+      gain = saved * ended.morning.minds[0].urgency + ended.market.purses[0] - 500
+      so_far += gain
+
+      well = session.game().morning.camp.well
+      guess = ended.guesses[0].urgency().to_fixed(1)
+      expect squeezed(reply)
+        == (if typed == "next" { "" } else { expected_report(before, ended) })
+          + "Day {finished.size} is over. "
+          + "Your gain is {with_sign(gain)} today, and {with_sign(so_far)} so far.\n"
+          + "DAY {finished.size + 1}\n"
+          + "The trough holds {well.capacity} litres and refills at {well.flow} a minute.\n"
+          + squeezed(view.line_table(Game.new(session.game().morning)))
+          + "Day {finished.size + 1} of 3. Round 1 of 6. "
+          + "They guess that your minute is worth {guess}. Your move?\n"
+      expect session.draft == Draft.unpaid(session.game().morning.order)
+      check_line(edit session)
+    }
+
+    expect session.season.earlier == finished
+  }
+
+  expect finished.size == 2
+}
+
+// Takes notes on one herder as a player could, from nothing but the screen.
+type Listener {
+  name: Text,
+  day_and_round: Text = "1 1",
+  terms: Text = "",  // the herder's row in the latest offer
+  said: Text = "",
+  rows: Text = "",
+}
+
+fn Listener.read(edit self, screen: Str) {
+  for row in screen.lines() {
+    match row.words().list() {
+      ["Day", day, "of", _, "Round", round, ..] => @day_and_round = "{day} {round}"
+      [name, "offer:" | "offers:"] => @said = if name == @name { "offered" } else { "" }
+      [_, name, _, "same"] if name == @name => @terms = "same 0"
+      [_, name, _, "same", dates] if name == @name => @terms = "same {dates}"
+      [_, name, _, _, "min", ..] if name == @name => @terms = terms_with_rate(row)
+      [name, "agrees."] if name == @name => @said = "agreed"
+      [name, "hesitates,", ..] if name == @name => @said = "close"
+      [name, "refuses", ..] if name == @name => @said = "refused"
+      ["No", "deal."] | ["The", "bargain", ..] if @said != "" =>
+        @rows.add("{@day_and_round} {@terms} {@said}\n")
+      else => {}
+    }
+  }
+}
+
+fn terms_with_rate(row: Str) -> Text {
+  words = row.words().list()
+  minutes = words[3].to_int() else panic("the minutes come before min")
+  dates = words.get(6)?.to_int() else 0
+  terms = "{minutes} min {words[5]} {with_sign(dates)}"
+  if dates == 0 or (dates > 0) != (words[5] == "later") { return terms }
+
+  hundredths = dates.abs() * 100 / minutes
+  tenths = hundredths / 10 + if hundredths % 10 >= 5 { 1 } else { 0 }
+  "{terms} {(F64(tenths) / 10.0).to_fixed(1)}"
+}
+
+test "notes have just what the screen has shown, and reading them changes nothing" (
+  seed: Int,
+  plans: [DayPlan; 3],
+  whom: Computer,
+) {
+  herder = Herder.all[whom]
+  var session = season_after(seed, 3, []), listener = Listener { name: "{herder.title}" }
+  Mind { urgency, bluff } = session.game().morning.minds[whom]
+  heading = "{herder.title} claims {urgency + bluff}/min.\nDay Round Change Dates Rate Said\n"
+  for typed in whole_season(session, plans) {
+    listener.read(session.respond(typed))
+    before = session
+    expect squeezed(session.respond("notes {herder.name}"))
+      == if listener.rows.is_empty() {
+        "There are no notes on {herder.title} yet.\n"
+      } else {
+        heading + listener.rows
+      }
+
+    expect session == before
+  }
+}
+
+test "no day of a season shows a herder's urgency or gain, and nor do the notes" (
+  seed: Int,
+  plans: [DayPlan; 3],
+  whom: Computer,
+) {
+  morning = Morning.from_seed(seed)
+  lines = whole_season(season_after(seed, 3, []), plans)
+  for bluff in 1..=4 {
+    urgency = Urgency.of(morning.minds[whom].claimed_urgency() - bluff) else continue
+    if bluff == morning.minds[whom].bluff { continue }
+    var twin = copy morning
+    twin.minds[whom] = Mind { urgency, bluff }
+
+    var one = season_after(seed, 3, []), other = Session.new(Season.new(twin, seed, 3))
+    expect view.opening(one.season, seed) == view.opening(other.season, seed)
+    for typed in lines {
+      (reply, other_reply) = (one.respond(typed), other.respond(typed))
+      if not have_same_talk_and_wells(one.season, other.season) { break }
+      expect reply == other_reply and one.game().guesses == other.game().guesses
+      notes = "notes {Herder.all[whom].name}"
+      expect one.respond(notes) == other.respond(notes)
+    }
+  }
+}
+
+// Which seeds are skipped goes by the true urgencies, so twins may come to different wells.
+fn have_same_talk_and_wells(one: Season, other: Season) -> Bool {
+  one.days().map(game => (game.hearings, game.stage, game.morning.camp, game.morning.order))
+    == other.days().map(game => (game.hearings, game.stage, game.morning.camp, game.morning.order))
 }
