@@ -14,6 +14,17 @@ for seed in 1 2 3 4 5 6 7 8 9 10; do
   if grep '.\{81\}' out; then echo "seed $seed: a line is too wide for a terminal"; exit 1; fi
 done
 
+# The longest season, with notes read all through it.
+for seed in 1 2 3 9223372036854775805; do
+  printf 'pass\nyes\nnotes a\n%.0s' $(seq 42) | "$PROGRAM" --seed "$seed" --days 7 > out
+  expect_text 'Day 7 of 7. Round 6 of 6'
+  expect_text 'Day 7. The original line was'
+  if grep '.\{81\}' out; then echo "seed $seed: a line is too wide for a terminal"; exit 1; fi
+done
+
 # A very long line, and bytes that aren't text, are only mistakes.
 { head -c 10000000 /dev/zero | tr '\0' x; printf '\n\377\376\npass\n'; } | "$PROGRAM" --seed 1 > out
 expect_text "I don't know that command"
+
+{ printf 'notes'; yes ' a' | head -n 5000000 | tr -d '\n'; } | "$PROGRAM" --seed 1 > out
+expect_text 'Name one of the other herders'
