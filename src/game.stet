@@ -139,6 +139,14 @@ pub fn Game.play(edit self, move: Move) {
   claim move is :offer(_) | :accept or spares_you(old @market, @market)
   claim if fails or old @stage is :over { identical(self, old self) }
 
+  // Leaving only ends the day, so an offer that's waiting isn't recorded, and teaches nothing.
+  claim if move is :leave {
+    @stage is :over
+      and @market == old @market
+      and @hearings == old @hearings
+      and identical(@guesses, old @guesses)
+  }
+
   // Your offer costs you no more time and no more dates than it says.
   claim if move is :offer(deal) and not spares_you(old @market, @market) {
     @market.finish(:you) <= @market.camp.finish(deal.order, :you)

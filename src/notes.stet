@@ -28,20 +28,44 @@ spec fn Note.records(self, camp: Camp, hearing: Hearing, herder: Herder) -> Bool
     }
 }
 
+spec fn spoken(game: Game, herder: Herder) -> [Hearing] {
+  game.hearings.filter(hearing => spoke_in(hearing, herder))
+}
+
+// There's one note for each decided offer that the herder made or answered, in the same order.
+spec fn are_notes_of_day(notes: [Note], day: Int, game: Game, herder: Herder) -> Bool {
+  notes.size == spoken(game, herder).size and every i, note in notes {
+    note.day == day and note.records(game.morning.camp, spoken(game, herder)[i], herder)
+  }
+}
+
+// The last day's notes come last, after those of the days before it.
+spec fn are_notes_of(notes: [Note], days: [Game], herder: Herder) -> Bool {
+  last = days.last() else return notes.is_empty()
+  start = notes.size - spoken(last, herder).size
+  start >= 0
+    and are_notes_of_day(notes[start..], days.size, last, herder)
+    and are_notes_of(notes[..start], days[..days.size - 1], herder)
+}
+
 // Oldest first.
 pub fn notes_on(season: Season, herder: Herder) -> List<Note> {
+  // Every day that has begun is covered, once and in order.
+  claim are_notes_of(result, season.earlier + [season.today], herder)
+
+  days = season.days()
   var notes = List<Note>()
-  for index, game in season.days() { notes += notes_of_day(index + 1, game, herder) }
+  for index, game in days {
+    invariant are_notes_of(notes, days[..index], herder)
+
+    notes += notes_of_day(index + 1, game, herder)
+  }
+
   notes
 }
 
 fn notes_of_day(day: Int, game: Game, herder: Herder) -> List<Note> {
-  // There's one note for each decided offer that the herder made or answered, in the same order.
-  spec spoken = game.hearings.filter(hearing => spoke_in(hearing, herder))
-  claim result.size == spoken.size
-  claim every i, note in result {
-    note.day == day and note.records(game.morning.camp, spoken[i], herder)
-  }
+  claim are_notes_of_day(result, day, game, herder)
 
   game.hearings.filter_map(hearing => {
     deal = hearing.proposal.deal

@@ -1,6 +1,6 @@
 // The days of a season. Each is a game among the same five herders.
 import ./game { Game, Move }
-import ./line { Herder }
+import ./line { Herder, computers }
 import ./morning { Morning }
 
 pub type Days = Int where 1 <= it <= 7
@@ -20,6 +20,15 @@ pub type Season {
   // A finished day never changes.
   claim every method { @keeps_finished_days_of(old self) }
 
+  // Neither a move nor a new day takes anything from a computer herder's season gain.
+  claim every method {
+    every herder in computers { @recorded_gain(herder) >= (old self).recorded_gain(herder) }
+  }
+
+spec fn Season.recorded_gain(self, herder: Herder) -> Int {
+  @earlier.sum(game => game.recorded_gain(herder)) + @today.recorded_gain(herder)
+}
+
 // The game of the day that has this many before it, or today's if that day hasn't come.
 pub spec fn Season.game_after(self, days_before: Int) -> Game {
   @earlier.get(days_before) else @today
@@ -34,6 +43,8 @@ pub spec fn Season.keeps_finished_days_of(self, before: Season) -> Bool {
 
 // `first` is the morning of day 1, and the later ones come from the seeds above `seed`.
 pub fn Season.new(first: Morning, seed: Int, length: Days) -> Season {
+  claim result.earlier.is_empty() and result.today.morning == first and result.today.is_fresh()
+
   Season { length, today: Game.new(first), seed }
 }
 
@@ -49,7 +60,7 @@ pub fn Season.is_between_days(self) -> Bool { @today.stage is :over and not @is_
 
 // How much better off a herder is than in the original lines, over all the days so far.
 pub fn Season.gain(self, herder: Herder) -> Int {
-  claim result == @earlier.sum(game => game.recorded_gain(herder)) + @today.recorded_gain(herder)
+  claim result == @recorded_gain(herder)
 
   @earlier.sum(game => game.gain(herder)) + @today.gain(herder)
 }
@@ -70,6 +81,7 @@ pub fn Season.begin_next_day(edit self) {
 
   // The day starts afresh, and only the camp's guesses carry on.
   claim @today.is_fresh() and identical(@today.guesses, old @today.guesses)
+  claim every herder: Herder { @recorded_gain(herder) == (old self).recorded_gain(herder) }
 
   (seed, morning) = Morning.after_seed(@seed, @today.morning.minds)
   @earlier.push(@today)
