@@ -7,6 +7,7 @@ A bargaining game for the terminal. Five camel herders reach a well that refills
     stet build
     tmp/main             # a new morning
     tmp/main --seed 7    # the same morning each time
+    tmp/main --days 3    # a season of three days
 
 Each minute is worth a secret number of dates to you. Your score is the worth of the time that you save, plus the dates that you receive, less those that you pay.
 
@@ -17,15 +18,33 @@ Each minute is worth a secret number of dates to you. Your score is the worth of
 | `pay amina 30`, `ask daoud 20` | set the payment between you and that herder in the draft |
 | `offer`, `pass` | use your turn |
 | `yes`, `no`, `counter` | answer an offer; `counter` refuses it and keeps it as your draft |
+| `notes amina` | see each offer that she has made or answered |
+| `next` | end the day |
 | `line`, `help`, `quit` | see the line, see the commands, or go to the results |
 
 With seed 7, try `swap amina pay amina 160 offer`. She claims that the delay costs her 172 dates, but takes less. Everyone gives way as the rounds run out, though someone else may get to the bargain first.
 
-If your draft has payments, a line such as `move 3 offer` would drop them, so it only shows the new draft. Type `offer` again if you mean it.
+If your draft has payments, a line such as `move 3 offer` would drop them, so it only shows the new draft. Type `offer` again if you mean it. An offer that wouldn't change the line is rejected, and leaves your draft alone.
+
+## Seasons
+
+`--days N` plays 1 to 7 days with the same four herders. Everyone's hurry, claim and reason stay the same throughout, so what you learn on one day pays on the next. They remember too, and the camp's guesses about all five of you carry on.
+
+Each day has a new well, herds and line, with six rounds, a full trough and 500 dates each. It ends after its last round, or when you type `next`, and you're told your own gain. The results come once, after the last day or when you `quit`. They go through each day that was begun, and then rank everyone by the season's total.
+
+`notes amina`, or `notes a`, works at any time, even in a game of one day:
+
+    Amina claims 4/min.
+      Day  Round          Change  Dates  Rate  Said
+        1      1    43 min later   +122   2.8  close
+        1      1   153 min later   +632   4.1  offered
+        1      2  66 min earlier   -102   1.5  agreed
+
+Rate is the dates a minute that she'd be paid for a delay, or would pay for a gain. An offer is only listed once it's decided.
 
 ## What's proved
 
-These hold for every call that returns. That the game never crashes or hangs is only tested.
+These hold for every call that returns, on every day of a season. Times and purses are compared within a day, since each day starts afresh. That the game never crashes or hangs is only tested.
 
 **Consent**
 - A deal never makes anyone later or poorer unless they're counted as agreeing, and exactly those who would finish later or pay can refuse it.
@@ -34,6 +53,7 @@ These hold for every call that returns. That the game never crashes or hangs is 
 - If your offer is sound, it's struck exactly when every computer herder who can refuse it says yes.
 - You're only asked about a deal when your answer decides it. It's shown against the line as it stands, and accepting strikes that very deal. The figures in its table are only tested.
 - While an offer waits for your answer, a drafting line is turned away and changes nothing.
+- An offer that wouldn't change the line is rejected, and leaves the game and your draft as they were.
 - A payment in a draft replaces your last one with that herder, and costs you only the difference.
 - If a line has no `pay` or `ask`, any offer that it makes has the dates that your draft had. One that drops them leaves the line, the purses, the round and the camp's guesses as they were. Any other sound offer on your turn is heard.
 
@@ -47,18 +67,30 @@ These are about the game's moves and drafts. That what you type makes the right 
 
 **Computer herders**
 - No move of the game, by anyone, leaves a computer herder worse off by its true urgency.
-- It only proposes a sound deal that it gains by, and never one that was refused before. That it finds any is only tested.
+- It only proposes a sound deal that it gains by, and never one that was refused earlier that day. That it finds any is only tested.
 - It claims more urgency than it has, and always accepts a delay that's paid for at the rate that it claims.
 - What it would accept in one round, it accepts in any later one, and in the last it takes any gain. A refusal is close exactly when one more date a minute would have done it.
 - The camp's first guesses come from the claims alone, and a herder's search is given its own mind and nobody else's. That secrets stay out of the later guesses, and off the screen, is only tested.
 
+**Seasons**
+- Nothing that you type changes a finished day.
+- Each herder's season gain is the sum of their days' gains, as the recorded bargains give them, and a computer herder's never falls. The figures that are printed from it are only tested.
+- A new day starts with your turn in round 1, 500 dates each, no draft and no offers on record. Everyone's urgency and claim are as they were, and so are the camp's guesses. Which well, herds and line it gets is only tested.
+- Ending a day early leaves the line, the purses, the record and the guesses as they were. That `next` and `quit` do just that is only tested.
+
+**Notes**
+- A herder has one note for each recorded offer that they made or answered, oldest first, with its day, round, minutes, dates and answer. That the record matches what was said on the screen is only tested, and so is the printed table.
+- A note has a rate exactly when the herder would be paid for a delay or pay for a gain. It's the nearest tenth, with halves rounded up.
+- A line that's read as `notes` changes nothing.
+
 ## What's only tested
 
 - Finishing times, against a minute-by-minute model, for all 120 orders of generated camps.
-- Mornings. One whose best move gains 60 is kept, one that gains 59 isn't, and 1,100 seeds are checked against a record of their mornings.
-- The rounds, against a referee that replays generated games: who speaks first, who is asked, which answers are recorded, and whose answers the camp learns from. It shares the herders' search and their way of learning, which are tested on examples.
-- Secrets, in twin games that differ only in one herder's urgency. If it's a computer herder's, the screens and the guesses match until someone offers or answers differently. If it's yours, the camp acts the same throughout. The lowest and highest claims have no twin: 2 a minute can only mean 1, and 10 only 6.
-- What's printed. The times, dates and gains in offers, the line, the ideas and the results are worked out afresh for generated games. Layout, stories and the best possible line have examples.
+- Mornings. One whose best move gains 60 is kept, one that gains 59 isn't, and 1,100 seeds are checked against a record of their mornings. A later day's seed is skipped at the same edge, and the search for one is tried with every set of urgencies.
+- The rounds, against a referee that replays generated games and seasons: who speaks first, who is asked, which answers are recorded, and whose answers the camp learns from. It shares the herders' search and their way of learning, which are tested on examples.
+- Secrets, in twin games that differ only in one herder's urgency. If it's a computer herder's, the screens and the guesses match until someone offers or answers differently. If it's yours, the camp acts the same throughout. The lowest and highest claims have no twin: 2 a minute can only mean 1, and 10 only 6. Twin seasons are compared too, with their notes, unless they come to different wells: which seeds are skipped goes by the true urgencies.
+- Notes, against those of a listener who only reads the screen in generated seasons.
+- What's printed. The times, dates and gains in offers, the line, the ideas, each day's end and the results are worked out afresh for generated games. Layout, stories and the best possible line have examples, and seven whole games are compared with the transcripts in src/transcripts.
 - Reading your commands. Payments in new and countered drafts are checked against a ledger. A line that ends in `offer` is compared with typing `offer` afterwards, which checks what's shown and drafted when it's held back.
 
 ## What's checked as it runs
