@@ -55,6 +55,9 @@ pub fn Session.leave(edit self) -> Text {
 
 // Changes the draft, and then shows it or offers it.
 fn Session.redraft(edit self, edits: [Edit], then_offer: Bool) -> Text {
+  // Drafting alone leaves the game as it was.
+  claim then_offer or identical(@season, old @season)
+
   // While an offer waits for your answer, the line is turned away and changes nothing.
   claim if old @season.today.stage is :awaiting_answer(_) {
     identical(self, old self) and result.starts_with("Answer the offer first.\n")
@@ -108,6 +111,8 @@ fn Session.redraft(edit self, edits: [Edit], then_offer: Bool) -> Text {
 }
 
 fn Session.obey(edit self, word: Word) -> Text {
+  claim word is :yes or spares_you(old @season.today.market, @season.today.market)
+
   match word {
     :help => view.help
     :ideas => view.ideas(@season.today)
