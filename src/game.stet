@@ -1,8 +1,8 @@
 // One day's rounds of bargaining. In each, you may make one offer, and then one computer herder
-// may.
+// may. Once a day you may also tip the herder ahead of you, which uses no turn.
 import ./guess { Guess }
-import ./line { Herder, Order, computers }
-import ./market { Deal, Flaw, Market, starting_purse }
+import ./line { Herder, Order, computers, place_of, swapped }
+import ./market { Amount, Deal, Flaw, Market, starting_purse }
 import ./mind { Answer, Round, rounds }
 import ./morning { Morning }
 import ./search { Searcher }
@@ -19,10 +19,16 @@ pub data Hearing {
 }
 
 pub type Stage = your_turn | awaiting_answer(Proposal) | over
-pub type Move = offer(Deal) | pass | accept | refuse | leave
+pub type Move = offer(Deal) | tip(Amount) | pass | accept | refuse | leave
 
 // The move doesn't fit the stage that the game is in.
 pub data OutOfTurn {}
+
+// Why you can't tip, however many dates you offer.
+pub table NoTip  | message: Str {
+  already_tipped | "You have already tipped today."
+  nobody_ahead   | "Nobody is ahead of you."
+}
 
 pub type Game {
   pub readonly morning: Morning,
@@ -31,6 +37,7 @@ pub type Game {
   pub readonly round: Round = 1,
   pub readonly stage: Stage = :your_turn,
   pub readonly hearings: List<Hearing> = [],
+  pub readonly has_tipped: Bool = false,
 }
   // Nothing that happens leaves a computer herder worse off, by its true urgency.
   claim every method {
@@ -135,8 +142,8 @@ pub fn Game.gain(self, herder: Herder) -> Int {
 
 // Makes your move, and plays on until it's up to you again. A move that fails changes nothing.
 pub fn Game.play(edit self, move: Move) {
-  // Only your own offer or your acceptance can make you later or poorer.
-  claim move is :offer(_) | :accept or spares_you(old @market, @market)
+  // Only your own offer or tip, or your acceptance, can make you later or poorer.
+  claim move is :offer(_) | :tip(_) | :accept or spares_you(old @market, @market)
   claim if fails or old @stage is :over { identical(self, old self) }
 
   // Leaving only ends the day, so an offer that's waiting isn't recorded, and teaches nothing.
@@ -180,6 +187,7 @@ pub fn Game.play(edit self, move: Move) {
       @hear(Proposal { proposer: :you, deal }, :yes)
       @give_floor_to_computers()
     }
+    (:your_turn, :tip(dates)) => @tip(dates)
     (:your_turn, :pass) => @give_floor_to_computers()
     (:awaiting_answer(proposal), :accept | :refuse) => {
       @hear(proposal, if move is :accept { :yes } else { :no })
@@ -187,6 +195,23 @@ pub fn Game.play(edit self, move: Move) {
     }
     else => fail OutOfTurn {}
   }
+}
+
+// Offers the herder just ahead of you these dates to trade places.
+fn Game.tip(edit self, dates: Amount) {
+  if @has_tipped { fail NoTip.already_tipped }
+  place = place_of(@market.order, :you)
+  if place == 0 { fail NoTip.nobody_ahead }
+
+  ahead = @market.order[place - 1]
+  var deal = Deal.unpaid(swapped(@market.order, :you, ahead))
+  deal.dates[Int(ahead)] = dates
+  deal.dates[Int(Herder.you)] = -dates
+  if @market.flaw(deal) is some(flaw) { fail flaw }
+
+  // A full trough spills, so the trade can delay those behind you too. They then keep their say.
+  @hear(Proposal { proposer: :you, deal }, :yes, asked_first: ahead)
+  @has_tipped = true
 }
 
 fn Game.give_floor_to_computers(edit self) {
@@ -298,7 +323,8 @@ fn Game.learn_from(edit self, deal: Deal, answers: [Answer?; 5]) {
 }
 
 // Collects the answers, lets the camp learn from them, and settles the deal if it has its consents.
-fn Game.hear(edit self, proposal: Proposal, yours: Answer?) {
+// If a herder is asked first and refuses, no other computer herder is asked.
+fn Game.hear(edit self, proposal: Proposal, yours: Answer?, asked_first: Herder? = none) {
   claim yours == :yes or spares_you(old @market, @market)
   claim @market == old @market or carries_out(proposal.deal, old @market, @market)
   claim @hearings.last() is some(heard)
@@ -316,7 +342,13 @@ fn Game.hear(edit self, proposal: Proposal, yours: Answer?) {
     }
   }
 
-  answers = @answers(proposal, yours)
+  var answers = @answers(proposal, yours)
+  if asked_first is some(first) and answers[Int(first)] is some(:nearly | :no) {
+    for herder in computers {
+      if herder != first { answers[Int(herder)] = none }
+    }
+  }
+
   @learn_from(proposal.deal, answers)
 
   order_before = @market.order

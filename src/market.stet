@@ -8,6 +8,9 @@ pub const all_dates = 5 * starting_purse
 // What a herder receives in a deal. It's negative for one who pays.
 pub type Payment = Int where -all_dates <= it <= all_dates
 
+// What one herder offers to pay another.
+pub type Amount = Int where 0 <= it <= all_dates
+
 // A new order, and each herder's payment.
 pub data Deal { order: Order, dates: [Payment; 5] }
 

@@ -169,6 +169,7 @@ fn Session.play(edit self, move: Move) -> Text {
   @season.play(move) catch e {
     return match e {
       market.Flaw(flaw) => view.flaw(flaw)
+      game.NoTip(reason) => "{reason.message}\n"
       game.OutOfTurn(_) => @out_of_turn()
     }
   }
