@@ -1,6 +1,6 @@
 // Reads one line of what the player types.
 import ./line { Herder, Place }
-import ./market { all_dates }
+import ./market { Amount, all_dates }
 
 // A change to the offer that the player is drafting.
 pub type Edit =
@@ -12,7 +12,12 @@ pub type Edit =
 // The commands that are one word.
 pub type Word = pass | yes | no | counter | ideas | line | help | next | quit
 
-pub type Command = draft(edits: List<Edit>, then_offer: Bool) | word(Word) | notes(Herder) | blank
+pub type Command =
+  | draft(edits: List<Edit>, then_offer: Bool)
+  | tip(Amount)
+  | word(Word)
+  | notes(Herder)
+  | blank
 
 pub table Mistake | message: Str {
   unknown         | "I don't know that command. Type help to see them all."
@@ -24,6 +29,7 @@ pub table Mistake | message: Str {
   not_everyone    | "Name each of the five herders once, as in: order c me a d b"
   self_payment    | "Name the other herder. Your own share is whatever balances the rest."
   whose_notes     | "Name one of the other herders, as in: notes amina"
+  no_tip_amount   | "Give a whole number of dates that you could pay, as in: tip 30"
 }
 
 pub fn parse(text: Str) -> Command {
@@ -32,6 +38,7 @@ pub fn parse(text: Str) -> Command {
   if words.items.is_empty() { return :blank }
   if words.items is [only] and single_word(only) is some(word) { return :word(word) }
   if words.items[0] == "notes" { return :notes(other_herder(words.items[1..])) }
+  if words.items[0] == "tip" { return :tip(tip_amount(words.items[1..])) }
 
   var edits = List<Edit>()
   while words.next() is some(verb) {
@@ -67,6 +74,14 @@ table herder_named(name: Str) -> Herder? {
 fn other_herder(names: [Str]) -> Herder {
   if names is [name] and herder_named(name) is some(herder) and herder != :you { return herder }
   fail Mistake.whose_notes
+}
+
+fn tip_amount(words: [Str]) -> Amount {
+  if words is [word] and word.to_int() is some(number) and Amount.of(number) is some(dates) {
+    return dates
+  }
+
+  fail Mistake.no_tip_amount
 }
 
 type Words { items: List<Str>, at: Size = 0 }

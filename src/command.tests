@@ -8,6 +8,8 @@ expect parse("?") == :word(:help)
 expect parse("Next") == :word(:next)
 expect parse("notes a") == :notes(:amina)
 expect parse(" Notes, Daoud") == :notes(:daoud)
+expect parse("tip 0") == :tip(0)
+expect parse(" Tip, 2500") == :tip(2500)
 expect parse("offer") == :draft([], then_offer: true)
 expect parse("swap Amina") == drafting(:swap(:amina, :you))
 expect parse("swap a d") == drafting(:swap(:amina, :daoud))
@@ -19,6 +21,7 @@ expect parse("swap b pay b 30 ask c 5 offer")
   == :draft([:swap(:bashir, :you), :payment(:bashir, 30), :payment(:chadia, -5)], then_offer: true)
 
 expect parse("dance") fails Mistake.unknown
+expect parse("swap a tip 30") fails Mistake.unknown
 expect parse("yes please") fails Mistake.not_alone
 expect parse("next day") fails Mistake.not_alone
 expect parse("swap a next") fails Mistake.not_alone
@@ -37,9 +40,25 @@ test "notes are on exactly one of the other herders" {
   expect parse("notes {names}") fails Mistake.whose_notes
 }
 
+test "a tip has exactly one amount" {
+  rest = each("", "a 30", "30 offer", "30 30", "1,000", "30 tip 30")
+  expect parse("tip {rest}") fails Mistake.no_tip_amount
+}
+
+test "a tip takes the amounts that pay does" {
+  amount = each("0", "-0", "+30", "030", "2500", "2501", "-1", "1.5", "ten", "99999999999999999999")
+  paid = parse("pay a {amount}") catch _ {
+    expect parse("tip {amount}") fails Mistake.no_tip_amount
+    return
+  }
+
+  :tip(dates) = parse("tip {amount}") else panic("not a tip")
+  expect paid == drafting(:payment(:amina, dates))
+}
+
 const vocabulary = [
   "", "y", "yes", "n", "no", "?", "counter", "pass", "quit", "offer", "swap", "move", "pay", "ask",
-  "next", "notes", "a", "me", "1",
+  "next", "notes", "tip", "a", "me", "1",
 ]
 
 test "no line of up to three words is read as consent unless it says so" {
@@ -50,6 +69,7 @@ test "no line of up to three words is read as consent unless it says so" {
         parsed = parse(typed) catch _ { continue }
         expect (parsed is :word(:yes)) == (typed.trim() is "y" | "yes")
         expect (parsed is :draft(_, true)) == typed.trim().ends_with("offer")
+        expect (parsed is :tip(_)) == (typed.words().list() == ["tip", "1"])
       }
     }
   }

@@ -14,10 +14,10 @@ pub fn Session.new(season: Season) -> Session {
 
 pub fn Session.is_over(self) -> Bool { @season.is_over() }
 
-spec fn gives_consent(parsed: Command) -> Bool { parsed is :word(:yes) | :draft(_, true) }
+spec fn gives_consent(parsed: Command) -> Bool { parsed is :word(:yes) | :draft(_, true) | :tip(_) }
 
 pub fn Session.respond(edit self, typed: Str) -> Text {
-  // Only a line that's read as yes or as an offer can make you later or poorer.
+  // Only a line that's read as yes, an offer or a tip can make you later or poorer.
   claim spares_you(old @season.today.market, @season.game_after((old @season).earlier.size).market)
     or (command.parse(typed) returns meant and gives_consent(meant))
 
@@ -31,6 +31,7 @@ pub fn Session.respond(edit self, typed: Str) -> Text {
   reply = match parsed {
     :blank => view.prompt(@season)
     :notes(herder) => return view.notes(@season, herder)
+    :tip(dates) => @play(:tip(dates))
     :word(word) => @obey(word)
     :draft(edits, then_offer) => @redraft(edits, then_offer)
   }
@@ -147,7 +148,8 @@ fn Session.out_of_turn(self) -> Text {
 
 // Makes the move, and reports all that follows from it.
 fn Session.play(edit self, move: Move) -> Text {
-  claim move is :offer(_) | :accept or spares_you(old @season.today.market, @season.today.market)
+  claim move is :offer(_) | :tip(_) | :accept
+    or spares_you(old @season.today.market, @season.today.market)
 
   // An offer that now awaits your answer is shown, and against the line that it would change.
   claim if old @season.today.stage is :your_turn
@@ -188,7 +190,7 @@ fn Session.play(edit self, move: Move) -> Text {
   has_computer_spoken = today.hearings[heard..].any(hearing => hearing.proposal.proposer != :you)
   if today.stage is :awaiting_answer(proposal) {
     report.add("\n" + view.proposal(today, today.market.order, proposal))
-  } else if move is not :leave and not has_computer_spoken {
+  } else if move is not :leave | :tip(_) and not has_computer_spoken {
     report.add("\nThe others have nothing to offer this round.\n")
   }
 

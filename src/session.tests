@@ -228,6 +228,44 @@ test "while an offer waits for your answer, a drafting line is turned away and c
   }
 }
 
+test "a tip that's struck drops your draft, and one that's refused leaves it" {
+  // Amina holds out for 147 dates.
+  (typed, is_struck) = each(("tip 146", false), ("tip 147", true), ("tip 0", false))
+  before = after_typing(7, ["swap b ask b 200"])
+  var session = copy before
+  reply = session.respond(typed)
+  expect reply.contains(view.line_table(session.game())) == is_struck
+  expect session.draft
+    == if is_struck { Draft.unpaid(session.game().market.order) } else { before.draft }
+}
+
+test "a tip that's turned away is given the first reason that applies, and changes nothing" {
+  // With seed 25, Amina makes you an offer once you pass. With seed 7, you're second in line.
+  (seed, lines, typed, reply) = each<(Int, List<Str>, Str, Str)>(
+    (25, ["pass"], "tip 2501", "Give a whole number of dates that you could pay, as in: tip 30\n"),
+    (25, ["pass"], "tip 501", "Answer the offer first.\nYes, no or counter?\n"),
+    (5, ["tip 0", "pass"], "tip 501", "Answer the offer first.\nYes, no or counter?\n"),
+    (7, ["tip 160"], "tip 501", "You have already tipped today.\n"),
+    (3, ["swap a ask a 9"], "tip 501", "Nobody is ahead of you.\n"),
+    (7, ["swap b ask b 9"], "tip 501", "You don't have that many dates.\n"),
+  )
+  before = after_typing(seed, lines)
+  var session = copy before
+  expect session.respond(typed) == reply
+  expect session == before
+}
+
+test "a tip doesn't make a third herder later, and shows who stopped it" {
+  expect one_day(Morning.from_seed(47)).respond("tip 100").contains("""
+      5  Amina   8:35     1 min later         claims that the delay costs 6
+    Amina refuses flatly.
+    Bashir refuses flatly.
+    Chadia refuses flatly.
+    Daoud agrees.
+    No deal.
+    """)
+}
+
 test "each idea can be typed as it's shown, and is worth what it says" {
   var session = one_day(sample_morning)
   rows = session.respond("ideas").lines().map(row => "{row}")

@@ -24,6 +24,8 @@ pub const help = """
     offer               put the draft to the camp
     pass                make no offer this round
   You can do it all at once: swap a pay a 30 offer
+  Once a day, without using your turn:
+    tip 30              offer the herder just ahead 30 dates to trade places
   When you're made an offer:
     yes, no             accept or refuse it
     counter             refuse it, and keep it as your draft

@@ -52,3 +52,4 @@ test "a deal that doesn't touch you has no remark about you" {
 }
 
 expect help.contains("\n  notes amina ") and help.contains("\n  next ")
+expect help.contains("\n  tip 30 ")
