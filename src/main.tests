@@ -93,6 +93,13 @@ test "whole games print what their transcripts say" with scenarios {
     ("notes_in_one_day", "--seed 4 --days 1"),
     ("largest_seed", "--seed 9223372036854775807 --days 2"),
     ("kept_draft", "--seed 4"),
+    ("tip_struck", "--seed 8"),
+    ("tip_refused", "--seed 7"),
+    ("tip_turned_away", "--seed 3"),
+    ("tip_drops_draft", "--seed 36"),
+    ("tip_while_asked", "--seed 5"),
+    ("tip_each_day", "--seed 12 --days 2"),
+    ("tip_in_last_round", "--seed 5"),
   )
   with_game(() => {
     played = run_command(options, input: transcript("{name}.in"))

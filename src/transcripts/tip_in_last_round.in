@@ -1,0 +1,11 @@
+pass
+no
+pass
+pass
+pass
+no
+pass
+no
+tip 81
+line
+quit

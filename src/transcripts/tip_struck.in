@@ -1,0 +1,5 @@
+tip 63
+tip 63
+notes d
+pass
+quit

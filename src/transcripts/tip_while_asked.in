@@ -1,0 +1,5 @@
+pass
+tip 101
+no
+tip 97
+quit
