@@ -125,7 +125,8 @@ test "the camp learns your urgency from your offers" {
 }
 
 type Rate = Int where 0 <= it <= 10
-data Turn { mover: Herder, to: line.Place, rate: Rate, accepts: Bool }
+type Tip = Int where 0 <= it <= 600
+data Turn { mover: Herder, to: line.Place, rate: Rate, accepts: Bool, tip: Tip? = none }
 
 // Moves someone, and has everyone's minutes paid for at one rate.
 fn offer_for(game: Game, turn: Turn) -> Move {
@@ -138,6 +139,11 @@ fn offer_for(game: Game, turn: Turn) -> Move {
   if game.market.flaw(deal) is none { :offer(deal) } else { :pass }
 }
 
+fn is_tip_heard(edit game: Game, dates: Tip) -> Bool {
+  game.play(:tip(dates)) catch _ { return false }
+  true
+}
+
 test "the hearings account for every change, and each settled one had its consents" (
   seed: Int,
   turns: [Turn; rounds],
@@ -145,6 +151,7 @@ test "the hearings account for every change, and each settled one had its consen
   morning = Morning.from_seed(seed)
   var game = Game.new(morning)
   for turn in turns {
+    if turn.tip is some(dates) { _ = is_tip_heard(edit game, dates) }
     game.play(offer_for(game, turn))
     if game.stage is :awaiting_answer(_) {
       game.play(if turn.accepts { :accept } else { :refuse })
@@ -183,6 +190,7 @@ type Referee {
   guesses: List<Guess>,
   hearings: List<Hearing> = [],
   refused: List<Deal> = [],
+  tips: Int = 0,
 }
 
 fn Referee.new(morning: Morning) -> Referee {
@@ -240,6 +248,35 @@ fn Referee.hear(edit self, round: Round, proposal: Proposal, yours: Answer) -> B
   answers[0] is not none
 }
 
+// Returns whether the tip was heard.
+fn Referee.tip(edit self, round: Round, dates: Tip) -> Bool {
+  place = @market.order.find(:you) else panic("you're in the line")
+  if @tips > 0 or place == 0 or dates > @market.purses[0] { return false }
+  @tips += 1
+
+  ahead = Int(@market.order[place - 1])
+  var deal = Deal.unpaid(moved(@market.order, :you, place - 1))
+  deal.dates[0] = -dates
+  deal.dates[ahead] = dates
+  proposal = Proposal { proposer: :you, deal }
+  terms = @terms(deal)
+  answer = @morning.minds[ahead].answer(terms[ahead], round)
+  if answer is :yes {
+    // Anyone else who would be later has a say, as in any offer.
+    _ = @hear(round, proposal, :yes)
+    return true
+  }
+
+  var answers: [Answer?; 5] = [some(:yes), none, none, none, none]
+  answers[ahead] = answer
+  @guesses[0].learn(terms[0], round, agreed: true)
+  @guesses[ahead].learn(terms[ahead], round, agreed: false)
+  order_before = @market.order
+  @hearings.push(Hearing { round, proposal, order_before, answers, is_settled: false })
+  @refused.push(deal)
+  true
+}
+
 fn refereed(morning: Morning, turns: [Turn; rounds]) -> Game {
   var game = Game.new(morning), referee = Referee.new(morning)
   play_day(edit game, edit referee, turns)
@@ -249,8 +286,12 @@ fn refereed(morning: Morning, turns: [Turn; rounds]) -> Game {
 // Plays a whole day beside the referee, and expects them to agree after every round.
 fn play_day(edit game: Game, edit referee: Referee, turns: [Turn; rounds]) {
   for round in 1..=rounds {
-    expect game.round == round and game.stage is :your_turn
     turn = turns[round - 1]
+    if turn.tip is some(dates) {
+      expect is_tip_heard(edit game, dates) == referee.tip(round, dates)
+    }
+
+    expect game.round == round and game.stage is :your_turn
     move = offer_for(game, turn)
     game.play(move)
     if move is :offer(deal) {
@@ -304,4 +345,22 @@ test "the referee agrees in games that have every kind of ending to a late propo
 
   // You would have paid, but someone else refused first.
   expect late.any(past => past.answers[0] is none and past.proposal.deal.dates[0] < 0)
+}
+
+test "at any well, a tip is answered as the referee says, and delays only the herder it pays" (
+  morning: Morning,
+  round: Round,
+  dates: Tip,
+) {
+  var game = Game { ..Game.new(morning), round }, referee = Referee.new(morning)
+  is_heard = is_tip_heard(edit game, dates)
+  expect is_heard == referee.tip(round, dates)
+  expect game.hearings == referee.hearings and game.guesses == referee.guesses
+  expect game.round == round and game.stage is :your_turn
+
+  before = finishing_times(morning.camp, morning.order)
+  after = finishing_times(morning.camp, game.market.order)
+  for i in 0..5 {
+    expect after[i] <= before[i] or (game.market.purses[i] == 500 + dates and dates > 0)
+  }
 }

@@ -1,3 +1,4 @@
+import arrays
 import ./game { Game, Hearing, Proposal }
 import ./line { Herder, Order, Place, computers, moved, nearby_orders }
 import ./market { Deal }
@@ -286,6 +287,7 @@ table Phrase  | text: Str {
   overpay     | "pay b 2500"
   ask         | "ask d 40"
   offer       | "offer"
+  tip         | "tip 90"
   pass        | "pass"
   yes         | "yes"
   no          | "no"
@@ -293,7 +295,7 @@ table Phrase  | text: Str {
   ideas       | "ideas"
 }
 
-test "whatever is typed, only offer or yes can delay you or cost you dates" (
+test "whatever is typed, only offer, yes or a tip can delay you or cost you dates" (
   seed: Int,
   lines: List<(Phrase, Phrase?)>,
 ) {
@@ -304,7 +306,10 @@ test "whatever is typed, only offer or yes can delay you or cost you dates" (
     expect not session.respond("{first.text} {second?.text else ""}").is_empty()
 
     after = session.game().market
-    if (second else first) is not :offer | :yes {
+    if first is :tip and second is none {
+      expect after.finish(:you) <= before.finish(:you)
+      expect after.purse(:you) == before.purse(:you) - if after == before { 0 } else { 90 }
+    } else if (second else first) is not :offer | :yes {
       expect after.finish(:you) <= before.finish(:you) and after.purse(:you) >= before.purse(:you)
     }
   }
@@ -329,7 +334,7 @@ test "whatever is typed, a draft only has payments if it changes the line" (
 
 type Rate = Int where 0 <= it <= 10
 type Reply = yes | no | counter
-data Turn { mover: Herder, to: Place, rate: Rate, offers: Bool, reply: Reply }
+data Turn { mover: Herder, to: Place, rate: Rate, offers: Bool, reply: Reply, tip: Amount? }
 
 // Moves someone, pays for each delay at one rate, and asks a date for each minute that's saved.
 fn draft_for(game: Game, turn: Turn) -> Text {
@@ -354,6 +359,11 @@ fn whole_game(morning: Morning, turns: [Turn; rounds]) -> List<Text> {
 fn whole_day(edit session: Session, turns: [Turn; rounds]) -> List<Text> {
   var lines = List<Text>()
   for turn in turns {
+    if turn.tip is some(dates) {
+      _ = session.respond("tip {dates}")
+      lines.push("tip {dates}")
+    }
+
     drafted = draft_for(session.game(), turn)
     _ = session.respond(drafted)
     can_offer = session.game().market.flaw(session.draft.deal) is none
@@ -566,6 +576,56 @@ fn expected_report(before: Game, after: Game) -> Text {
   }
 }
 
+// Types the tip, and expects what's printed and what becomes of the draft.
+fn check_tip(before: Session, typed: Str) {
+  var session = copy before
+  reply = session.respond(typed)
+  dates = typed.trim_prefix("tip ").to_int() else panic("a tip has an amount")
+  game = before.game()
+  place = game.market.order.find(:you) else panic("you're in the line")
+  reason: Text? = if game.stage is not :your_turn {
+    "Answer the offer first.\n{view.prompt(before.season)}"
+  } else if game.has_tipped {
+    "You have already tipped today.\n"
+  } else if place == 0 {
+    "Nobody is ahead of you.\n"
+  } else if dates > game.market.purses[0] {
+    "You don't have that many dates.\n"
+  } else {
+    none
+  }
+
+  if reason is some(text) {
+    expect reply == text and session == before
+    return
+  }
+
+  [heard] = session.game().hearings[game.hearings.size..] else panic("only the tip is heard")
+  expect heard.proposal.deal.order == moved(game.market.order, :you, place - 1)
+  expect heard.proposal.deal.dates[Int(game.market.order[place - 1])] == dates
+  expect session.game().round == game.round and session.game().stage is :your_turn
+  expect squeezed(reply)
+    == expected_offer(game.morning, game.market.order, heard.proposal)
+      + expected_verdict(heard)
+      + (if heard.is_settled { squeezed(view.line_table(session.game())) } else { "" })
+      + view.prompt(session.season)
+  expect session.draft
+    == if heard.is_settled { Draft.unpaid(heard.proposal.deal.order) } else { before.draft }
+}
+
+test "a day's first tip can come at any point, with a draft or without" (
+  seed: Int,
+  turns: [Turn; rounds],
+  dates: Amount,
+) {
+  morning = Morning.from_seed(seed)
+  var session = one_day(morning)
+  for typed in whole_game(morning, arrays.map(turns, turn => Turn { ..turn, tip: none })) {
+    if typed is "line" | "offer" | "pass" { check_tip(session, "tip {2 * dates}") }
+    _ = session.respond(typed)
+  }
+}
+
 test "each offer and answer is shown once, with the minutes and dates that were at stake" (
   seed: Int,
   turns: [Turn; rounds],
@@ -584,6 +644,8 @@ test "each offer and answer is shown once, with the minutes and dates that were 
       }
 
       expect squeezed(reply) == expected
+    } else if typed.starts_with("tip ") {
+      check_tip(before, typed)
     } else {
       expect session.game() == before.game()
     }
@@ -744,7 +806,7 @@ test "a herder who would pay and gain no time has a note without a rate" {
 }
 
 // A day that's cut short has `next` in place of its line with this number.
-type LineNumber = Int where 0 <= it < 40
+type LineNumber = Int where 0 <= it < 46
 data DayPlan { turns: [Turn; rounds], cut_at: LineNumber? }
 
 fn whole_season(take session: Session, plans: [DayPlan]) -> List<Text> {

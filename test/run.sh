@@ -14,9 +14,10 @@ for seed in 1 2 3 4 5 6 7 8 9 10; do
   if grep '.\{81\}' out; then echo "seed $seed: a line is too wide for a terminal"; exit 1; fi
 done
 
-# The longest season, with notes read all through it.
+# The longest season, with tips and notes all through it.
 for seed in 1 2 3 9223372036854775805; do
-  printf 'pass\nyes\nnotes a\n%.0s' $(seq 42) | "$PROGRAM" --seed "$seed" --days 7 > out
+  printf 'tip 60\npass\nyes\nnotes a\n%.0s' $(seq 42) | "$PROGRAM" --seed "$seed" --days 7 > out
+  expect_text 'You have already tipped today.'
   expect_text 'Day 7 of 7. Round 6 of 6'
   expect_text 'Day 7. The original line was'
   if grep '.\{81\}' out; then echo "seed $seed: a line is too wide for a terminal"; exit 1; fi
@@ -28,3 +29,6 @@ expect_text "I don't know that command"
 
 { printf 'notes'; yes ' a' | head -n 5000000 | tr -d '\n'; } | "$PROGRAM" --seed 1 > out
 expect_text 'Name one of the other herders'
+
+{ printf 'tip '; head -c 10000000 /dev/zero | tr '\0' 9; } | "$PROGRAM" --seed 1 > out
+expect_text 'Give a whole number of dates that you could pay'
