@@ -80,11 +80,12 @@ pub spec fn Game.recorded_gain(self, herder: Herder) -> Int {
   @morning.minds[Int(herder)].urgency * saved + net_dates(@hearings, herder)
 }
 
-// It's your turn in round 1, nothing has been offered or refused, and everyone has 500 dates.
+// It's your turn in round 1, nothing has been offered or tipped, and everyone has 500 dates.
 pub spec fn Game.is_fresh(self) -> Bool {
   @round == 1
     and @stage is :your_turn
     and @hearings.is_empty()
+    and not @has_tipped
     and @market.order == @morning.order
     and @market.purses == [500; 5]
 }
@@ -110,6 +111,31 @@ spec fn Game.wins_over(self, deal: Deal) -> Bool {
   every herder in computers {
     not @market.needs_consent(deal, herder)
       or @morning.mind(herder).answer(@market.terms(deal, herder), @round) is :yes
+  }
+}
+
+// It's your turn, you haven't tipped today, someone is ahead of you, and you have the dates.
+pub spec fn Game.allows_tip(self, dates: Int) -> Bool {
+  @stage is :your_turn
+    and not @has_tipped
+    and @market.order[0] != :you
+    and dates <= @market.purse(:you)
+}
+
+spec fn is_just_ahead(order: Order, herder: Herder) -> Bool {
+  any place in 1..5 { order[place] == :you and order[place - 1] == herder }
+}
+
+// You and the herder just ahead trade places, you pay them the dates, and that's all.
+spec fn is_tip(deal: Deal, order: Order, dates: Int) -> Bool {
+  every place, herder in order {
+    if herder == :you {
+      place > 0 and deal.order[place] == order[place - 1] and deal.dates[Int(herder)] == -dates
+    } else if is_just_ahead(order, herder) {
+      deal.order[place] == :you and deal.dates[Int(herder)] == dates
+    } else {
+      deal.order[place] == herder and deal.dates[Int(herder)] == 0
+    }
   }
 }
 
@@ -168,6 +194,21 @@ pub fn Game.play(edit self, move: Move) {
       and heard.is_settled == (old self).wins_over(deal)
   }
 
+  // A tip never uses your turn or ends a round. It's heard once a day, and no other move uses it up
+  // or brings it back.
+  claim if move is :tip(dates) {
+    @round == old @round and @stage == old @stage and succeeds == (old self).allows_tip(dates)
+  }
+
+  claim @has_tipped == (old @has_tipped or (succeeds and move is :tip(_)))
+
+  // It's recorded as an offer of yours, and no other offer follows it.
+  claim if succeeds and move is :tip(_) {
+    @hearings.last() is some(heard)
+      and @hearings == old @hearings + [heard]
+      and heard.proposal.proposer == :you
+  }
+
   // You're only asked when your answer decides the matter.
   claim if succeeds and @stage is :awaiting_answer(proposal) { @hangs_on_you(proposal) }
 
@@ -199,6 +240,41 @@ pub fn Game.play(edit self, move: Move) {
 
 // Offers the herder just ahead of you these dates to trade places.
 fn Game.tip(edit self, dates: Amount) {
+  proved require @stage is :your_turn
+  claim succeeds == (old self).allows_tip(dates)
+
+  // It's that trade and no other, and is struck exactly if those who may refuse it say yes.
+  claim if succeeds {
+    @hearings.last() is some(heard)
+      and is_tip(heard.proposal.deal, old @market.order, dates)
+      and heard.is_settled == (old self).wins_over(heard.proposal.deal)
+      and if heard.is_settled {
+        carries_out(heard.proposal.deal, old @market, @market)
+      } else {
+        @market == old @market
+      }
+  }
+
+  // Nobody else is asked unless it would make them later, and the herder ahead hasn't refused.
+  claim if succeeds and @hearings.last() is some(heard) {
+    every herder in computers {
+      if heard.answers[Int(herder)] is not none and not is_just_ahead(old @market.order, herder) {
+        @market.camp.finish(heard.proposal.deal.order, herder) > (old @market).finish(herder)
+          and every other in computers {
+            not is_just_ahead(old @market.order, other)
+              or heard.answers[Int(other)] is none | some(:yes)
+          }
+      }
+    }
+  }
+
+  // A tip never delays or costs a herder who isn't part of it.
+  claim every herder in computers {
+    is_just_ahead(old @market.order, herder)
+      or (@market.finish(herder) <= (old @market).finish(herder)
+        and @market.purse(herder) == (old @market).purse(herder))
+  }
+
   if @has_tipped { fail NoTip.already_tipped }
   place = place_of(@market.order, :you)
   if place == 0 { fail NoTip.nobody_ahead }
@@ -305,6 +381,16 @@ fn Game.answers(self, proposal: Proposal, yours: Answer?) -> [Answer?; 5] {
   ]
 }
 
+// If a herder is asked first and refuses, no other computer herder is asked.
+fn answers_given(answers: [Answer?; 5], asked_first: Herder?) -> [Answer?; 5] {
+  first = asked_first else return answers
+  if answers[Int(first)] is none | some(:yes) { return answers }
+
+  var given: [Answer?; 5] = [answers[0], none, none, none, none]
+  given[Int(first)] = answers[Int(first)]
+  given
+}
+
 fn consents(answers: [Answer?; 5]) -> [Bool; 5] {
   claim every i in 0..5 { result[i] == (answers[i] == :yes) }
 
@@ -323,7 +409,6 @@ fn Game.learn_from(edit self, deal: Deal, answers: [Answer?; 5]) {
 }
 
 // Collects the answers, lets the camp learn from them, and settles the deal if it has its consents.
-// If a herder is asked first and refuses, no other computer herder is asked.
 fn Game.hear(edit self, proposal: Proposal, yours: Answer?, asked_first: Herder? = none) {
   claim yours == :yes or spares_you(old @market, @market)
   claim @market == old @market or carries_out(proposal.deal, old @market, @market)
@@ -334,6 +419,16 @@ fn Game.hear(edit self, proposal: Proposal, yours: Answer?, asked_first: Herder?
       heard.is_settled == (old self).wins_over(proposal.deal)
     }
 
+  // Only those who may refuse are asked, and none of them after the first has refused.
+  claim @hearings.last() is some(heard) and every herder in computers {
+    if heard.answers[Int(herder)] is not none {
+      (herder == proposal.proposer or (old @market).needs_consent(proposal.deal, herder))
+        and if asked_first is some(first) and first != herder {
+          heard.answers[Int(first)] is none | some(:yes)
+        }
+    }
+  }
+
   claim if (old self).hangs_on_you(proposal) {
     if yours == :yes {
       carries_out(proposal.deal, old @market, @market)
@@ -342,13 +437,7 @@ fn Game.hear(edit self, proposal: Proposal, yours: Answer?, asked_first: Herder?
     }
   }
 
-  var answers = @answers(proposal, yours)
-  if asked_first is some(first) and answers[Int(first)] is some(:nearly | :no) {
-    for herder in computers {
-      if herder != first { answers[Int(herder)] = none }
-    }
-  }
-
+  answers = answers_given(@answers(proposal, yours), asked_first)
   @learn_from(proposal.deal, answers)
 
   order_before = @market.order

@@ -27,6 +27,23 @@ pub fn Session.respond(edit self, typed: Str) -> Text {
   // Reading notes changes nothing.
   claim if command.parse(typed) returns meant and meant is :notes(_) { identical(self, old self) }
 
+  // A line that isn't understood changes nothing.
+  claim if command.parse(typed) fails { identical(self, old self) }
+
+  // A tip leaves you at the same point of the same day, and changes nothing if it's turned away.
+  claim if command.parse(typed) returns meant
+      and meant is :tip(dates)
+      and old @season.today.stage is not :over {
+    @season.earlier.size == (old @season).earlier.size
+      and @season.today.round == old @season.today.round
+      and @season.today.stage == old @season.today.stage
+      and if (old @season.today).allows_tip(dates) {
+        @season.today.has_tipped
+      } else {
+        identical(self, old self)
+      }
+  }
+
   parsed = command.parse(typed) catch mistake { return "{mistake.message}\n" }
   reply = match parsed {
     :blank => view.prompt(@season)
@@ -165,6 +182,16 @@ fn Session.play(edit self, move: Move) -> Text {
     } else {
       identical(self, old self)
     }
+  }
+
+  // A tip that's struck drops your draft, and one that's refused leaves it.
+  claim if move is :tip(dates) and (old @season.today).allows_tip(dates) {
+    @season.today.hearings.last() is some(tipped)
+      and if tipped.is_settled {
+        @draft.deal == market.Deal.unpaid(@season.today.market.order)
+      } else {
+        @draft == old @draft
+      }
   }
 
   heard = @season.today.hearings.size
