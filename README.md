@@ -17,6 +17,7 @@ Each minute is worth a secret number of dates to you. Your score is the worth of
 | `swap amina`, `move 1`, `order c me a d b` | start a new draft, with that line and no payments |
 | `pay amina 30`, `ask daoud 20` | set the payment between you and that herder in the draft |
 | `offer`, `pass` | use your turn |
+| `tip 30` | offer the herder just ahead 30 dates to trade places, once a day, without using your turn |
 | `yes`, `no`, `counter` | answer an offer; `counter` refuses it and keeps it as your draft |
 | `notes amina` | see each offer that she has made or answered |
 | `next` | end the day |
@@ -25,6 +26,12 @@ Each minute is worth a secret number of dates to you. Your score is the worth of
 With seed 7, try `swap amina pay amina 160 offer`. She claims that the delay costs her 172 dates, but takes less. Everyone gives way as the rounds run out, though someone else may get to the bargain first.
 
 If your draft has payments, a line such as `move 3 offer` would drop them, so it only shows the new draft. Type `offer` again if you mean it. An offer that wouldn't change the line is rejected, and leaves your draft alone.
+
+## Tips
+
+`tip 30` is a quick offer to the herder just ahead of you, and needs no draft. Nobody makes an offer after it, and it's still your turn, even in the last round. It counts as an offer of yours in the notes, the camp's guesses and the results. If it's struck, your draft is dropped, and if it's refused, your draft stays. Either way it's your one tip for that day. A tip that can't be made is turned away with the reason, and isn't used up.
+
+Only that herder is asked, with one exception. A full trough spills, so now and then trading places would make those behind you later too. If the herder ahead agrees to such a tip, the others who'd be later are asked as well, and since they're paid nothing, they refuse. It takes a drafted offer to pay them. `ideas` shows beforehand who would lose time.
 
 ## Seasons
 
@@ -49,15 +56,22 @@ These hold for every call that returns, on every day of a season. Times and purs
 **Consent**
 - A deal never makes anyone later or poorer unless they're counted as agreeing, and exactly those who would finish later or pay can refuse it.
 - A deal is sound if it changes the line, balances and can be afforded. A sound deal with all its consents is carried out exactly as offered, and no other is.
-- Only a line that's read as `yes` or as an `offer` can make you later or poorer, and your offer costs you no more time or dates than it says.
+- Only a line that's read as `yes`, an `offer` or a `tip` can make you later or poorer, and your offer costs you no more time or dates than it says.
 - If your offer is sound, it's struck exactly when every computer herder who can refuse it says yes.
 - You're only asked about a deal when your answer decides it. It's shown against the line as it stands, and accepting strikes that very deal. The figures in its table are only tested.
 - While an offer waits for your answer, a drafting line is turned away and changes nothing.
 - An offer that wouldn't change the line is rejected, and leaves the game and your draft as they were.
 - A payment in a draft replaces your last one with that herder, and costs you only the difference.
-- If a line has no `pay` or `ask`, any offer that it makes has the dates that your draft had. One that drops them leaves the line, the purses, the round and the camp's guesses as they were. Any other sound offer on your turn is heard.
+- If a drafting line has no `pay` or `ask`, any offer that it makes has the dates that your draft had. One that drops them leaves the line, the purses, the round and the camp's guesses as they were. Any other sound offer on your turn is heard.
 
 These are about the game's moves and drafts. That what you type makes the right move or draft is only tested.
+
+**Tips**
+- A tip never uses your turn or ends a round, and no other offer follows it.
+- It's heard exactly when it's your turn, you haven't tipped that day, someone is ahead of you and you have the dates. Otherwise it changes nothing. Which reason you're given is only tested, and so is reading the amount.
+- It trades your place with the herder just ahead, pays them that amount, and is recorded as your offer. It's struck exactly when every computer herder who can refuse it says yes.
+- It never makes a third herder later, or changes their purse. One is only asked if it would delay them, and not once the herder ahead has refused. That the herder ahead is always asked is only tested.
+- A tip that's struck drops your draft, and one that's refused leaves it as it was.
 
 **Dates and water**
 - The five purses always add up to the same number of dates, and none goes below zero.
@@ -75,7 +89,7 @@ These are about the game's moves and drafts. That what you type makes the right 
 **Seasons**
 - Nothing that you type changes a finished day.
 - Each herder's season gain is the sum of their days' gains, as the recorded bargains give them, and a computer herder's never falls. The figures that are printed from it are only tested.
-- A new day starts with your turn in round 1, 500 dates each, no draft and no offers on record. Everyone's urgency and claim are as they were, and so are the camp's guesses. Which well, herds and line it gets is only tested.
+- A new day starts with your turn in round 1, 500 dates each, a new tip, no draft and no offers on record. Everyone's urgency and claim are as they were, and so are the camp's guesses. Which well, herds and line it gets is only tested.
 - Ending a day early leaves the line, the purses, the record and the guesses as they were. That `next` and `quit` do just that is only tested.
 
 **Notes**
@@ -87,10 +101,10 @@ These are about the game's moves and drafts. That what you type makes the right 
 
 - Finishing times, against a minute-by-minute model, for all 120 orders of generated camps.
 - Mornings. One whose best move gains 60 is kept, one that gains 59 isn't, and 1,100 seeds are checked against a record of their mornings. A later day's seed is skipped at the same edge, and the search for one is tried with every set of urgencies.
-- The rounds, against a referee that replays generated games and seasons: who speaks first, who is asked, which answers are recorded, and whose answers the camp learns from. It shares the herders' search and their way of learning, which are tested on examples.
+- The rounds, against a referee that replays generated games and seasons: who speaks first, who is asked, which answers are recorded, and whose answers the camp learns from. It shares the herders' search and their way of learning, which are tested on examples. These games have tips, which are also tried at generated wells.
 - Secrets, in twin games that differ only in one herder's urgency. If it's a computer herder's, the screens and the guesses match until someone offers or answers differently. If it's yours, the camp acts the same throughout. The lowest and highest claims have no twin: 2 a minute can only mean 1, and 10 only 6. Twin seasons are compared too, with their notes, unless they come to different wells: which seeds are skipped goes by the true urgencies.
 - Notes, against those of a listener who only reads the screen in generated seasons.
-- What's printed. The times, dates and gains in offers, the line, the ideas, each day's end and the results are worked out afresh for generated games. Layout, stories and the best possible line have examples, and seven whole games are compared with the transcripts in src/transcripts.
+- What's printed. The times, dates and gains in offers, the line, the ideas, each day's end and the results are worked out afresh for generated games. Layout, stories and the best possible line have examples, and fourteen whole games are compared with the transcripts in src/transcripts.
 - Reading your commands. Payments in new and countered drafts are checked against a ledger. A line that ends in `offer` is compared with typing `offer` afterwards, which checks what's shown and drafted when it's held back.
 
 ## What's checked as it runs
