@@ -446,9 +446,6 @@ fn Game.hear(edit self, proposal: Proposal, yours: Answer?, asked_first: Herder?
   // A herder who agreed gains by their own reckoning, and any other is no later and no poorer.
   prove every herder: Herder {
     herder == :you or @fortune(herder) >= (old self).fortune(herder)
-  } by {
-    cases is_settled
-    cases herder
   }
 
   @hearings.push(Hearing { round: @round, proposal, order_before, answers, is_settled })
