@@ -1,4 +1,3 @@
-import arrays
 import ./game { Game, Hearing, Proposal }
 import ./line { Herder, Order, Place, computers, moved, nearby_orders }
 import ./market { Deal }
@@ -619,8 +618,9 @@ test "a day's first tip can come at any point, with a draft or without" (
   dates: Amount,
 ) {
   morning = Morning.from_seed(seed)
-  var session = one_day(morning)
-  for typed in whole_game(morning, arrays.map(turns, turn => Turn { ..turn, tip: none })) {
+  var session = one_day(morning), untipped = copy turns
+  for edit turn in untipped { turn.tip = none }
+  for typed in whole_game(morning, untipped) {
     if typed is "line" | "offer" | "pass" { check_tip(session, "tip {2 * dates}") }
     _ = session.respond(typed)
   }
