@@ -51,51 +51,60 @@ Rate is the dates a minute that she'd be paid for a delay, or would pay for a ga
 
 ## What's proved
 
-These hold for every call that returns, on every day of a season. Times and purses are compared within a day, since each day starts afresh. That the game never crashes or hangs is only tested.
+These rules hold on every day of a season. Times and purses are compared within a day, since each day starts afresh.
+
+They're proved of the game's moves, its drafts and its record of offers. All of them rely on these jobs, which are only tested:
+- turning what you type into the right move or draft
+- printing the right thing, such as an offer that waits for you, the reason that a tip is turned away, the notes and the results
+- working out how long a herd waits for water, and so the exact finishing times
+- recording the answers that were really given, and having the camp learn from just those
+- never crashing or hanging
 
 **Consent**
-- A deal never makes anyone later or poorer unless they're counted as agreeing, and exactly those who would finish later or pay can refuse it.
-- A deal is sound if it changes the line, balances and can be afforded. A sound deal with all its consents is carried out exactly as offered, and no other is.
-- Only a line that's read as `yes`, an `offer` or a `tip` can make you later or poorer, and your offer costs you no more time or dates than it says.
-- If your offer is sound, it's struck exactly when every computer herder who can refuse it says yes.
-- You're only asked about a deal when your answer decides it. It's shown against the line as it stands, and accepting strikes that very deal. The figures in its table are only tested.
-- While an offer waits for your answer, a drafting line is turned away and changes nothing.
-- An offer that wouldn't change the line is rejected, and leaves the game and your draft as they were.
-- A payment in a draft replaces your last one with that herder, and costs you only the difference.
-- If a drafting line has no `pay` or `ask`, any offer that it makes has the dates that your draft had. One that drops them leaves the line, the purses, the round and the camp's guesses as they were. Any other sound offer on your turn is heard.
+- A deal never makes anyone later or poorer unless they agree. Those who would finish later or pay can refuse it, and nobody else can.
+- A deal is valid if it changes the line, its payments balance, and everyone can afford it. It's struck exactly when it's valid and all who can refuse it agree, and is then carried out exactly as offered.
+- Only your own `yes`, `offer` or `tip` can make you later or poorer. Your offer costs you no more time or dates than its terms say.
+- A valid offer of yours is struck exactly when every computer herder who can refuse it says yes.
+- You're only asked about a deal when your answer decides it, and accepting strikes that very deal.
 
-These are about the game's moves and drafts. That what you type makes the right move or draft is only tested.
+**Drafts**
+- While an offer waits for your answer, you can't draft, and trying to changes nothing.
+- An offer that wouldn't change the line is rejected, and leaves the game and your draft as they were.
+- A payment replaces your last one with that herder, and costs you only the difference.
+- A command such as `move 3 offer`, with no `pay` or `ask`, is held back if it would drop your draft's payments. Only the draft changes. Any other valid offer on your turn is put to the camp.
 
 **Tips**
 - A tip never uses your turn or ends a round, and no other offer follows it.
-- It's heard exactly when it's your turn, you haven't tipped that day, someone is ahead of you and you have the dates. Otherwise it changes nothing. Which reason you're given is only tested, and so is reading the amount.
-- It trades your place with the herder just ahead, pays them that amount, and is recorded as your offer. It's struck exactly when every computer herder who can refuse it says yes.
-- It never makes a third herder later, or changes their purse. One is only asked if it would delay them, and not once the herder ahead has refused. That the herder ahead is always asked is only tested.
+- You can tip exactly when it's your turn, you haven't tipped that day, someone is ahead of you and you have the dates. Otherwise a tip changes nothing.
+- It's recorded as your offer to trade places with the herder just ahead, for that amount. It's struck exactly when every computer herder who can refuse it says yes.
+- It never makes a third herder later, or changes their purse.
+- A third herder is only asked if the tip would delay them, and the herder ahead hasn't refused. That the herder ahead is always asked is only tested.
 - A tip that's struck drops your draft, and one that's refused leaves it as it was.
 
 **Dates and water**
 - The five purses always add up to the same number of dates, and none goes below zero.
-- The recorded bargains account for every date in each purse, and for every change to the line. The results that are printed from them are only tested.
+- The recorded bargains account for every date in each purse, and for every change to the line.
 - A camel only drinks when the trough holds a whole drink, and every litre is accounted for.
-- Each herd starts when the one ahead finishes. How long it waits for water is only tested, and so are the exact finishing times that all these rules go by.
+- Each herd starts when the one ahead finishes.
 
 **Computer herders**
 - No move of the game, by anyone, leaves a computer herder worse off by its true urgency.
-- It only proposes a sound deal that it gains by, and never one that was refused earlier that day. That it finds any is only tested.
+- A computer herder only proposes a valid deal that it gains by, and never one that was refused earlier that day. That it finds any is only tested.
 - It claims more urgency than it has, and always accepts a delay that's paid for at the rate that it claims.
-- What it would accept in one round, it accepts in any later one, and in the last it takes any gain. A refusal is close exactly when one more date a minute would have done it.
-- The camp's first guesses come from the claims alone, and a herder's search is given its own mind and nobody else's. That secrets stay out of the later guesses, and off the screen, is only tested.
+- If it would accept some minutes and dates in one round, it accepts the same in any later round. In the last, it takes any gain.
+- A refusal is "close" exactly when one more date a minute would have won a yes.
+- The camp's first guesses come from the claims alone, and a herder who looks for a deal is told nobody else's true urgency. That secrets stay out of the later guesses, and off the screen, is only tested.
 
 **Seasons**
 - Nothing that you type changes a finished day.
-- Each herder's season gain is the sum of their days' gains, as the recorded bargains give them, and a computer herder's never falls. The figures that are printed from it are only tested.
-- A new day starts with your turn in round 1, 500 dates each, a new tip, no draft and no offers on record. Everyone's urgency and claim are as they were, and so are the camp's guesses. Which well, herds and line it gets is only tested.
-- Ending a day early leaves the line, the purses, the record and the guesses as they were. That `next` and `quit` do just that is only tested.
+- Each herder's season gain is the sum of their days' gains, and a computer herder's never falls.
+- A new day starts with your turn in round 1, 500 dates each, a new tip, no draft and no offers on record. Everyone's urgency and claim are as they were, and so are the camp's guesses. Which well, herds and line the day gets is only tested.
+- Ending a day early leaves the line, the purses, the record and the guesses as they were.
 
 **Notes**
-- A herder has one note for each recorded offer that they made or answered, oldest first, with its day, round, minutes, dates and answer. That the record matches what was said on the screen is only tested, and so is the printed table.
+- A herder has one note for each recorded offer that they made or answered, oldest first, with its day, round, minutes, dates and answer.
 - A note has a rate exactly when the herder would be paid for a delay or pay for a gain. It's the nearest tenth, with halves rounded up.
-- A line that's read as `notes` changes nothing.
+- Reading notes changes nothing.
 
 ## What's only tested
 
