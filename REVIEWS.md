@@ -1,5 +1,23 @@
 # Reviews
 
+## 2027-01-09, at 0ab7e5e
+**No bug found.** This one looked where the review below didn't: counters and drafts, the computer herders' own offers, the camp's guesses, `ideas`, the line's bars and a real terminal.
+
+### For the owner to decide
+1. **A herder whom you refuse often comes back with the same line on worse terms.** With `--seed 19`, type `pass`, `no`, `pass`. Bashir asks you for 34 dates, and then for 37 for the same 48 minutes. With `--seed 97` and `pass`, `no` six times, he asks 351 in round 2 and all your 500 in round 6, both for 113 minutes. Played that way, 302 of seeds 0 to 999 have such an offer. Of the 982 repeats, 431 were worse for you, 521 better and 30 the same. No rule is broken, and each offer shows what you'd gain or lose. But README.md says "Everyone gives way as the rounds run out", which holds for what they accept and not for what they offer, so a player who holds out on that advice can lose by it.
+2. **A computer herder can miss a deal that can't fail,** which is the gap that README.md names ("That it finds any is only tested"). It's rare, and seems harmless. In 2 of 19,052 rounds with "nothing to offer", one of them could have gained by paying the others' claimed rates, and you 7 a minute.
+
+### What was tried
+- 3,000 games (seeds 10000 to 12999, with 1, 3 or 7 days), played through a pipe by a separate program that reads each reply. It played at random, refused everything, emptied purses on purpose, or knew the secrets and bought the best of all 120 orders at the lowest price. Nothing differed from its own model in:
+  - 9,745 counters and 36,337 payments, against a ledger that was kept across rounds, tips, refusals and days
+  - 2,522 counters offered straight back unchanged, and 3,978 offers at exactly the lowest price, all of which were struck
+  - 47,224 computer offers. Each was one move or swap, none repeated a refused deal, none paid another herder who wasn't delayed, and none was a sure loss for a computer herder by its public claim
+  - 70,430 guesses of your urgency, worked out again in exact fractions from your offers and answers alone
+  - 65,105 rows of `ideas`, each typed back in as a command, and every line's Finds, Done and bars
+- A terminal: Ctrl-D on an empty and on a half-typed line, Ctrl-C, a resize and a stop in the middle of a line, an arrow key and pasted lines. Also input that doesn't block, closed input, and a full disk for output.
+- A byte order mark, a no-break space, lone CRs, a last line with no newline, `+10`, `-0`, `1_0` and `pay a 1,000`. The last is refused, though only with "I don't know that command".
+- Repeated, empty and signed options. 300 games without `--seed` all had different seeds, and each printed seed gave its game again.
+
 ## 2027-01-09, at 7fa1700
 **No bug found.**
 
