@@ -100,6 +100,8 @@ test "whole games print what their transcripts say" with scenarios {
     ("tip_while_asked", "--seed 5"),
     ("tip_each_day", "--seed 12 --days 2"),
     ("tip_in_last_round", "--seed 5"),
+    ("tip_delays_others", "--seed 47"),
+    ("tip_once_line_changes", "--seed 576"),
   )
   with_game(() => {
     played = run_command(options, input: transcript("{name}.in"))

@@ -248,6 +248,7 @@ test "a tip that's turned away is given the first reason that applies, and chang
     (7, ["tip 160"], "tip 501", "You have already tipped today.\n"),
     (3, ["swap a ask a 9"], "tip 501", "Nobody is ahead of you.\n"),
     (7, ["swap b ask b 9"], "tip 501", "You don't have that many dates.\n"),
+    (47, [], "tip 501", "You don't have that many dates.\n"),
   )
   before = after_typing(seed, lines)
   var session = copy before
@@ -255,15 +256,13 @@ test "a tip that's turned away is given the first reason that applies, and chang
   expect session == before
 }
 
-test "a tip doesn't make a third herder later, and shows who stopped it" {
-  expect one_day(Morning.from_seed(47)).respond("tip 100").contains("""
-      5  Amina   8:35     1 min later         claims that the delay costs 6
-    Amina refuses flatly.
-    Bashir refuses flatly.
-    Chadia refuses flatly.
-    Daoud agrees.
-    No deal.
-    """)
+test "a tip that would delay others is turned away, whatever its amount, and changes nothing" {
+  // Passing Daoud would make each of the three behind you a minute or two later.
+  before = after_typing(47, ["swap b ask b 9"])
+  var session = copy before
+  expect session.respond("tip {each(0, 100, 500)}")
+    == "That trade would delay others too. Draft an offer that pays them.\n"
+  expect session == before
 }
 
 test "each idea can be typed as it's shown, and is worth what it says" {
