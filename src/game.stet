@@ -114,12 +114,24 @@ spec fn Game.wins_over(self, deal: Deal) -> Bool {
   }
 }
 
-// It's your turn, you haven't tipped today, someone is ahead of you, and you have the dates.
+// It's your turn, you haven't tipped today, someone is ahead of you, you have the dates, and
+// trading places would make nobody else later.
 pub spec fn Game.allows_tip(self, dates: Int) -> Bool {
   @stage is :your_turn
     and not @has_tipped
     and @market.order[0] != :you
     and dates <= @market.purse(:you)
+    and every ahead in computers {
+      if is_just_ahead(@market.order, ahead) {
+        delays_only(ahead, @market, swapped(@market.order, :you, ahead))
+      }
+    }
+}
+
+spec fn delays_only(herder: Herder, market: Market, order: Order) -> Bool {
+  every other: Herder {
+    other == herder or market.camp.finish(order, other) <= market.finish(other)
+  }
 }
 
 spec fn is_just_ahead(order: Order, herder: Herder) -> Bool {
@@ -207,6 +219,17 @@ pub fn Game.play(edit self, move: Move) {
     @hearings.last() is some(heard)
       and @hearings == old @hearings + [heard]
       and heard.proposal.proposer == :you
+  }
+
+  // Only the herder just ahead is asked about it, and it's never lost unless that herder refuses.
+  claim if succeeds and move is :tip(_) and @hearings.last() is some(heard) {
+    every herder in computers {
+      if is_just_ahead(old @market.order, herder) {
+        heard.is_settled == (heard.answers[Int(herder)] is none | some(:yes))
+      } else {
+        heard.answers[Int(herder)] is none
+      }
+    }
   }
 
   // You're only asked when your answer decides the matter.

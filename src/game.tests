@@ -252,28 +252,17 @@ fn Referee.hear(edit self, round: Round, proposal: Proposal, yours: Answer) -> B
 fn Referee.tip(edit self, round: Round, dates: Tip) -> Bool {
   place = @market.order.find(:you) else panic("you're in the line")
   if @tips > 0 or place == 0 or dates > @market.purses[0] { return false }
-  @tips += 1
 
   ahead = Int(@market.order[place - 1])
   var deal = Deal.unpaid(moved(@market.order, :you, place - 1))
   deal.dates[0] = -dates
   deal.dates[ahead] = dates
-  proposal = Proposal { proposer: :you, deal }
-  terms = @terms(deal)
-  answer = @morning.minds[ahead].answer(terms[ahead], round)
-  if answer is :yes {
-    // Anyone else who would be later has a say, as in any offer.
-    _ = @hear(round, proposal, :yes)
-    return true
+  for i, terms in @terms(deal) {
+    if i != ahead and terms.minutes_saved < 0 { return false }
   }
 
-  var answers: [Answer?; 5] = [some(:yes), none, none, none, none]
-  answers[ahead] = answer
-  @guesses[0].learn(terms[0], round, agreed: true)
-  @guesses[ahead].learn(terms[ahead], round, agreed: false)
-  order_before = @market.order
-  @hearings.push(Hearing { round, proposal, order_before, answers, is_settled: false })
-  @refused.push(deal)
+  @tips += 1
+  _ = @hear(round, Proposal { proposer: :you, deal }, :yes)
   true
 }
 
@@ -357,6 +346,13 @@ test "at any well, a tip is answered as the referee says, and delays only the he
   expect is_heard == referee.tip(round, dates)
   expect game.hearings == referee.hearings and game.guesses == referee.guesses
   expect game.round == round and game.stage is :your_turn
+  if is_heard {
+    // It's put to the herder ahead, and to nobody else.
+    ahead = morning.order[place_of(morning.order, :you) - 1]
+    expect computers.filter(herder => game.hearings[0].answers[Int(herder)] is not none) == [ahead]
+  } else {
+    expect game == Game { ..Game.new(morning), round }
+  }
 
   before = finishing_times(morning.camp, morning.order)
   after = finishing_times(morning.camp, game.market.order)

@@ -574,6 +574,14 @@ fn expected_report(before: Game, after: Game) -> Text {
   }
 }
 
+// Whether moving up from this place would make anyone but the herder ahead finish later.
+fn delays_others(game: Game, place: Place) -> Bool {
+  (camp, order) = (game.market.camp, game.market.order)
+  before = finishing_times(camp, order)
+  after = finishing_times(camp, moved(order, :you, place - 1))
+  order.any(herder => herder != order[place - 1] and after[Int(herder)] > before[Int(herder)])
+}
+
 // Types the tip, and expects what's printed and what becomes of the draft.
 fn check_tip(before: Session, typed: Str) {
   var session = copy before
@@ -589,6 +597,8 @@ fn check_tip(before: Session, typed: Str) {
     "Nobody is ahead of you.\n"
   } else if dates > game.market.purses[0] {
     "You don't have that many dates.\n"
+  } else if delays_others(game, place) {
+    "That trade would delay others too. Draft an offer that pays them.\n"
   } else {
     none
   }
@@ -623,6 +633,11 @@ test "a day's first tip can come at any point, with a draft or without" (
     if typed is "line" | "offer" | "pass" { check_tip(session, "tip {2 * dates}") }
     _ = session.respond(typed)
   }
+}
+
+// Few seeds have a tip that would delay others, but many of these mornings do.
+test "at any well, a tip is heard or is given its reason" (morning: Morning, dates: Amount) {
+  check_tip(one_day(morning), "tip {2 * dates}")
 }
 
 test "each offer and answer is shown once, with the minutes and dates that were at stake" (
