@@ -1,7 +1,7 @@
 # Notes
 
 ## Open questions
-- **What should a tip do when it would delay a third herder?** The tip's ticket says that only the herder ahead is asked. But a full trough spills, so trading places can make those behind you later too, as on about 1 morning in 100 (`--seed 47`, `tip 100`). Rule 1 wins there: if the herder ahead agrees, the others who would be later are asked as well. They're paid nothing, so they refuse, and the tip is used up. Would you rather that such a tip were turned away, with a reason of its own, and not used up?
+None.
 
 ## Rules that must always hold
 These hold on every day of a season.
@@ -19,6 +19,7 @@ These hold on every day of a season.
 11. Notes hold exactly what the herder said aloud in each decided offer, and reading them changes nothing.
 12. A tip never uses your turn or ends a round, and at most one is heard each day.
 13. A tip that's turned away changes nothing.
+14. Only the herder just ahead is ever asked about a tip, and a tip that would delay anyone else is turned away.
 
 ## Other rules
 - The trough is full at 6:00, and water that doesn't fit spills. A herd takes 6 minutes to lead up. Its camels then drink 40 litres each, one a minute, and each waits for a whole drink.
@@ -39,10 +40,9 @@ These hold on every day of a season.
 - An offer is held back if its line has a `swap`, `move` or `order`, has no `pay` or `ask` (even of 0), and replaces a draft that shows dates for anyone. The game says so and shows the new draft, which stands without payments. A line that's rejected gets only the message that rejects it.
 - A payment is rejected until the draft changes the line.
 - In a countered draft, your dates are a payment between you and the proposer, and everyone else's stay with the proposer. So if Amina offers you 65 and Bashir 35, `ask amina 80` gets you 80 and costs her 115.
-- A tip is put to the herder ahead first. If they refuse, nobody else is asked, even someone whom it would delay.
 - A tip is recorded as an offer of yours, even a tip of 0, so a computer herder never offers the deal of a tip that was refused that day. It's never held back, and never becomes your draft.
 - `tip` has to begin its line, and be followed by one amount from 0 to 2500 and nothing else. So `swap a tip 30` is an unknown command.
-- A tip is turned away, and not used up, for the first of these that applies: its amount is wrong, an offer is waiting for you, you've already tipped today, nobody is ahead of you, or you don't have the dates.
+- A tip is turned away, and not used up, for the first of these that applies: its amount is wrong, an offer is waiting for you, you've already tipped today, nobody is ahead of you, you don't have the dates, or the trade would make anyone but the herder ahead finish later.
 - Any bargain drops your draft, even if the next one puts the line back as it was. The line is then shown again, unless the day is over.
 - `counter` in a day's last round only refuses, since no draft outlasts its day.
 - `next`, typed alone, ends the day at once, and `quit` or the end of the input ends the whole season. An offer that's waiting is dropped: it isn't accepted, teaches the camp nothing and leaves no note.

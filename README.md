@@ -31,7 +31,7 @@ If your draft has payments, a line such as `move 3 offer` would drop them, so it
 
 `tip 30` is a quick offer to the herder just ahead of you, and needs no draft. Nobody makes an offer after it, and it's still your turn, even in the last round. It counts as an offer of yours in the notes, the camp's guesses and the results. If it's struck, your draft is dropped, and if it's refused, your draft stays. Either way it's your one tip for that day. A tip that can't be made is turned away with the reason, and isn't used up.
 
-Only that herder is asked, with one exception. A full trough spills, so now and then trading places would make those behind you later too. If the herder ahead agrees to such a tip, the others who'd be later are asked as well, and since they're paid nothing, they refuse. It takes a drafted offer to pay them. `ideas` shows beforehand who would lose time.
+Only that herder is asked. A full trough spills, so now and then trading places would make those behind you later too. Such a tip is turned away, whatever its amount, and you can still tip that day once the line is different. It takes a drafted offer to pay the others. `ideas` shows beforehand who would lose time.
 
 ## Seasons
 
@@ -75,10 +75,10 @@ They're proved of the game's moves, its drafts and its record of offers. All of 
 
 **Tips**
 - A tip never uses your turn or ends a round, and no other offer follows it.
-- You can tip exactly when it's your turn, you haven't tipped that day, someone is ahead of you and you have the dates. Otherwise a tip changes nothing.
-- It's recorded as your offer to trade places with the herder just ahead, for that amount. It's struck exactly when every computer herder who can refuse it says yes.
+- You can tip exactly when it's your turn, you haven't tipped that day, someone is ahead of you, you have the dates, and trading places would make nobody else later. Otherwise a tip changes nothing.
+- It's recorded as your offer to trade places with the herder just ahead, for that amount. It's struck unless that herder refuses.
 - It never makes a third herder later, or changes their purse.
-- A third herder is only asked if the tip would delay them, and the herder ahead hasn't refused. That the herder ahead is always asked is only tested.
+- No other herder is ever asked about it. That the herder ahead is always asked is only tested.
 - A tip that's struck drops your draft, and one that's refused leaves it as it was.
 
 **Dates and water**
@@ -113,7 +113,7 @@ They're proved of the game's moves, its drafts and its record of offers. All of 
 - The rounds, against a referee that replays generated games and seasons: who speaks first, who is asked, which answers are recorded, and whose answers the camp learns from. It shares the herders' search and their way of learning, which are tested on examples. These games have tips, which are also tried at generated wells.
 - Secrets, in twin games that differ only in one herder's urgency. If it's a computer herder's, the screens and the guesses match until someone offers or answers differently. If it's yours, the camp acts the same throughout. The lowest and highest claims have no twin: 2 a minute can only mean 1, and 10 only 6. Twin seasons are compared too, with their notes, unless they come to different wells: which seeds are skipped goes by the true urgencies.
 - Notes, against those of a listener who only reads the screen in generated seasons.
-- What's printed. The times, dates and gains in offers, the line, the ideas, each day's end and the results are worked out afresh for generated games. Layout, stories and the best possible line have examples, and fourteen whole games are compared with the transcripts in src/transcripts.
+- What's printed. The times, dates and gains in offers, the line, the ideas, each day's end and the results are worked out afresh for generated games. Layout, stories and the best possible line have examples, and sixteen whole games are compared with the transcripts in src/transcripts.
 - Reading your commands. Payments in new and countered drafts are checked against a ledger. A line that ends in `offer` is compared with typing `offer` afterwards, which checks what's shown and drafted when it's held back.
 
 ## What's checked as it runs

@@ -28,6 +28,7 @@ pub data OutOfTurn {}
 pub table NoTip  | message: Str {
   already_tipped | "You have already tipped today."
   nobody_ahead   | "Nobody is ahead of you."
+  delays_others  | "That trade would delay others too. Draft an offer that pays them."
 }
 
 pub type Game {
@@ -278,19 +279,6 @@ fn Game.tip(edit self, dates: Amount) {
       }
   }
 
-  // Nobody else is asked unless it would make them later, and the herder ahead hasn't refused.
-  claim if succeeds and @hearings.last() is some(heard) {
-    every herder in computers {
-      if heard.answers[Int(herder)] is not none and not is_just_ahead(old @market.order, herder) {
-        @market.camp.finish(heard.proposal.deal.order, herder) > (old @market).finish(herder)
-          and every other in computers {
-            not is_just_ahead(old @market.order, other)
-              or heard.answers[Int(other)] is none | some(:yes)
-          }
-      }
-    }
-  }
-
   // A tip never delays or costs a herder who isn't part of it.
   claim every herder in computers {
     is_just_ahead(old @market.order, herder)
@@ -308,8 +296,12 @@ fn Game.tip(edit self, dates: Amount) {
   deal.dates[Int(Herder.you)] = -dates
   if @market.flaw(deal) is some(flaw) { fail flaw }
 
-  // A full trough spills, so the trade can delay those behind you too. They then keep their say.
-  @hear(Proposal { proposer: :you, deal }, :yes, asked_first: ahead)
+  // A full trough spills, so the trade can delay those behind you too, and a tip doesn't pay them.
+  if Herder.all.any(herder => herder != ahead and @market.minutes_saved(deal.order, herder) < 0) {
+    fail NoTip.delays_others
+  }
+
+  @hear(Proposal { proposer: :you, deal }, :yes)
   @has_tipped = true
 }
 
@@ -404,16 +396,6 @@ fn Game.answers(self, proposal: Proposal, yours: Answer?) -> [Answer?; 5] {
   ]
 }
 
-// If a herder is asked first and refuses, no other computer herder is asked.
-fn answers_given(answers: [Answer?; 5], asked_first: Herder?) -> [Answer?; 5] {
-  first = asked_first else return answers
-  if answers[Int(first)] is none | some(:yes) { return answers }
-
-  var given: [Answer?; 5] = [answers[0], none, none, none, none]
-  given[Int(first)] = answers[Int(first)]
-  given
-}
-
 fn consents(answers: [Answer?; 5]) -> [Bool; 5] {
   claim every i in 0..5 { result[i] == (answers[i] == :yes) }
 
@@ -432,7 +414,7 @@ fn Game.learn_from(edit self, deal: Deal, answers: [Answer?; 5]) {
 }
 
 // Collects the answers, lets the camp learn from them, and settles the deal if it has its consents.
-fn Game.hear(edit self, proposal: Proposal, yours: Answer?, asked_first: Herder? = none) {
+fn Game.hear(edit self, proposal: Proposal, yours: Answer?) {
   claim yours == :yes or spares_you(old @market, @market)
   claim @market == old @market or carries_out(proposal.deal, old @market, @market)
   claim @hearings.last() is some(heard)
@@ -442,14 +424,9 @@ fn Game.hear(edit self, proposal: Proposal, yours: Answer?, asked_first: Herder?
       heard.is_settled == (old self).wins_over(proposal.deal)
     }
 
-  // Only those who may refuse are asked, and none of them after the first has refused.
+  // The record has each computer herder's own answer, and none for those who weren't asked.
   claim @hearings.last() is some(heard) and every herder in computers {
-    if heard.answers[Int(herder)] is not none {
-      (herder == proposal.proposer or (old @market).needs_consent(proposal.deal, herder))
-        and if asked_first is some(first) and first != herder {
-          heard.answers[Int(first)] is none | some(:yes)
-        }
-    }
+    heard.answers[Int(herder)] == (old self).computer_answer(proposal, herder)
   }
 
   claim if (old self).hangs_on_you(proposal) {
@@ -460,7 +437,7 @@ fn Game.hear(edit self, proposal: Proposal, yours: Answer?, asked_first: Herder?
     }
   }
 
-  answers = answers_given(@answers(proposal, yours), asked_first)
+  answers = @answers(proposal, yours)
   @learn_from(proposal.deal, answers)
 
   order_before = @market.order

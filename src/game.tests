@@ -70,16 +70,6 @@ test "a tip that can't be made changes nothing" {
   expect second.play(:tip(66)) fails OutOfTurn {}
 }
 
-test "those whom a tip would delay are asked too, but only once the herder ahead agrees" {
-  // Passing Daoud would make each of the three behind you a minute or two later.
-  (dates, others, daoud) = each<(Amount, Answer?, Answer)>((100, :no, :yes), (0, none, :no))
-  var game = Game.new(Morning.from_seed(47))
-  before = game.market
-  game.play(:tip(dates))
-  expect game.hearings[0].answers == [some(:yes), others, others, others, some(daoud)]
-  expect game.market == before and game.has_tipped
-}
-
 // Passes every turn, and gives the same answer to every offer.
 fn played_out(morning: Morning, answer: Move) -> Game {
   var game = Game.new(morning)
