@@ -86,6 +86,15 @@ test "the computer herders make bargains among themselves" {
   expect game.hearings.any(hearing => hearing.is_settled)
 }
 
+test "a line that you refused doesn't come back on worse terms" {
+  var game = Game.new(Morning.from_seed(19))
+  game.play(:pass)
+  :awaiting_answer(refused) = copy game.stage else panic("Bashir asks you for 34 dates")
+  game.play(:refuse)
+  game.play(:pass)
+  expect game.stage is :awaiting_answer(next) and next.deal.order != refused.deal.order
+}
+
 test "a deal that was refused on an earlier day may be offered again" {
   var morning = copy sample_morning
   morning.camp.camels = [18, 2, 5, 12, 8]

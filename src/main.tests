@@ -102,6 +102,11 @@ test "whole games print what their transcripts say" with scenarios {
     ("tip_in_last_round", "--seed 5"),
     ("tip_delays_others", "--seed 47"),
     ("tip_once_line_changes", "--seed 576"),
+    ("refused_line", "--seed 19"),
+    ("countered_line", "--seed 200"),
+    ("refused_all_day", "--seed 97"),
+    ("other_deal_struck", "--seed 405"),
+    ("no_other_deal", "--seed 1495"),
   )
   with_game(() => {
     played = run_command(options, input: transcript("{name}.in"))

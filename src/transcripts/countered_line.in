@@ -1,0 +1,4 @@
+pass
+counter
+pass
+quit

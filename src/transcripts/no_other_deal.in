@@ -1,0 +1,6 @@
+pass
+yes
+pass
+no
+pass
+quit

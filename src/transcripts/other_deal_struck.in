@@ -1,0 +1,5 @@
+pass
+no
+pass
+pass
+quit

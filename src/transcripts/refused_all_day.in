@@ -1,0 +1,11 @@
+pass
+pass
+no
+pass
+no
+pass
+no
+pass
+no
+pass
+no

@@ -1,0 +1,4 @@
+pass
+no
+pass
+quit
