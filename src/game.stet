@@ -57,6 +57,31 @@ pub type Game {
     hearing.order_before == order_after(@morning.order, @hearings[..i])
   }
 
+  // A line that you've refused only comes back with more dates for you. That goes for each computer
+  // herder's offer on record, and for one that's waiting. Nothing is ever taken off the record.
+  claim every i, hearing in @hearings {
+    hearing.proposal.proposer == :you
+      or beats_your_refusals(hearing.proposal.deal, hearing.order_before, @hearings[..i])
+  }
+  claim if @stage is :awaiting_answer(proposal) {
+    beats_your_refusals(proposal.deal, @market.order, @hearings)
+  }
+  claim every method {
+    every i, past in old @hearings { @hearings.get(i) == past }
+  }
+
+// The deal has more dates for you than each offer of its line that you refused while the line stood
+// in the order `standing`.
+spec fn beats_your_refusals(deal: Deal, standing: Order, hearings: [Hearing]) -> Bool {
+  every past in hearings {
+    if past.answers[Int(Herder.you)] == :no
+        and past.order_before == standing
+        and past.proposal.deal.order == deal.order {
+      deal.dates[Int(Herder.you)] > past.proposal.deal.dates[Int(Herder.you)]
+    }
+  }
+}
+
 spec fn net_dates(hearings: [Hearing], herder: Herder) -> Int {
   hearings.sum(hearing => if hearing.is_settled {
     hearing.proposal.deal.dates[Int(herder)]
@@ -243,6 +268,14 @@ pub fn Game.play(edit self, move: Move) {
     } else {
       @market == old @market
     }
+  }
+
+  // Your no goes on the record, with the line as it stood.
+  claim if old @stage is :awaiting_answer(proposal) and move is :refuse {
+    @hearings.last() is some(heard)
+      and heard.proposal == proposal
+      and heard.order_before == old @market.order
+      and heard.answers[Int(Herder.you)] == :no
   }
 
   match (copy @stage, move) {

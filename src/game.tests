@@ -189,6 +189,7 @@ type Referee {
   guesses: List<Guess>,
   hearings: List<Hearing> = [],
   refused: List<Deal> = [],
+  best_refused: Map<(Order, Order), Int> = Map(),  // your dates, by standing line and new line
   tips: Int = 0,
 }
 
@@ -214,8 +215,16 @@ table speaking_order(round: Round) -> [Herder; 4] {
 fn Referee.proposal(self, round: Round) -> Proposal? {
   for herder in speaking_order(round) {
     searcher = Searcher { herder, mind: @morning.minds[Int(herder)], round, guesses: @guesses }
-    deal = searcher.best_deal(@market, @refused) else continue
-    return Proposal { proposer: herder, deal }
+
+    // Goes down the herder's deals, from the most promising, to one that it may offer.
+    var passed_over = copy @refused
+    while searcher.best_deal(@market, passed_over) is some(deal) {
+      if @best_refused.get((@market.order, deal.order)) is some(dates) and deal.dates[0] <= dates {
+        passed_over.push(deal)
+      } else {
+        return Proposal { proposer: herder, deal }
+      }
+    }
   }
 
   none
@@ -242,6 +251,12 @@ fn Referee.hear(edit self, round: Round, proposal: Proposal, yours: Answer) -> B
     expect @market.settle(proposal.deal, [true; 5])
   } else {
     @refused.push(proposal.deal)
+  }
+
+  if answers[0] == :no {
+    dates = proposal.deal.dates[0]
+    edit best = @best_refused.get_or_insert((@market.order, proposal.deal.order), dates)
+    best = max(best, dates)
   }
 
   answers[0] is not none
