@@ -20,6 +20,7 @@ These hold on every day of a season.
 12. A tip never uses your turn or ends a round, and at most one is heard each day.
 13. A tip that's turned away changes nothing.
 14. Only the herder just ahead is ever asked about a tip, and a tip that would delay anyone else is turned away.
+15. Once you've refused a line, no computer herder offers it again that day, from the same standing line, without more dates for you.
 
 ## Other rules
 - The trough is full at 6:00, and water that doesn't fit spills. A herd takes 6 minutes to lead up. Its camels then drink 40 litres each, one a minute, and each waits for a whole drink.
@@ -30,6 +31,7 @@ These hold on every day of a season.
 - Each day starts with six rounds, a full trough, 500 dates each, a new tip and no draft, and Amina may speak first. Only the camp's guesses carry on.
 - In each round you may make one offer, not counting a tip, and then one computer herder may. They take turns to speak first, and the floor goes to the first who has a deal.
 - You may offer any order. A computer herder only offers to move or swap itself, and never offers a deal that was refused earlier that day.
+- For rule 15, only your `no` or `counter` is a refusal, and dates that you'd pay count as negative. One date more than in each such offer is enough, whoever made it and whatever the others would pay or get. The herder offers the most promising of its other deals, and doesn't raise a price to get past the rule. Your own offers and tips aren't limited.
 - Anyone who would pay may refuse, as may anyone who would finish later.
 - "Later" and "worse off" are measured from the line as it stands when a deal is offered. So an advantage that was bought can't be taken back without asking, even if the buyer would still be ahead of the original line.
 - Someone who is sped up and pays nothing isn't asked. You're asked only once every computer herder who could refuse has agreed.

@@ -23,7 +23,9 @@ Each minute is worth a secret number of dates to you. Your score is the worth of
 | `next` | end the day |
 | `line`, `help`, `quit` | see the line, see the commands, or go to the results |
 
-With seed 7, try `swap amina pay amina 160 offer`. She claims that the delay costs her 172 dates, but takes less. Everyone gives way as the rounds run out, though someone else may get to the bargain first.
+With seed 7, try `swap amina pay amina 160 offer`. She claims that the delay costs her 172 dates, but takes less. Everyone gives way in what they accept as the rounds run out, though someone else may get to the bargain first.
+
+What they offer needn't get better: a later offer of a different line may be worse for you. But once you've answered `no` or `counter`, no computer herder offers that line again that day, from the same standing line, without more dates for you.
 
 If your draft has payments, a line such as `move 3 offer` would drop them, so it only shows the new draft. Type `offer` again if you mean it. An offer that wouldn't change the line is rejected, and leaves your draft alone.
 
@@ -90,6 +92,7 @@ They're proved of the game's moves, its drafts and its record of offers. All of 
 **Computer herders**
 - No move of the game, by anyone, leaves a computer herder worse off by its true urgency.
 - A computer herder only proposes a valid deal that it gains by, and never one that was refused earlier that day. That it finds any is only tested.
+- Once you've refused a line, no computer herder offers it again that day, from the same standing line, without more dates for you. That one date more is enough, and that the herder then offers the most promising of its other deals, is only tested.
 - It claims more urgency than it has, and always accepts a delay that's paid for at the rate that it claims.
 - If it would accept some minutes and dates in one round, it accepts the same in any later round. In the last, it takes any gain.
 - A refusal is "close" exactly when one more date a minute would have won a yes.
@@ -110,10 +113,10 @@ They're proved of the game's moves, its drafts and its record of offers. All of 
 
 - Finishing times, against a minute-by-minute model, for all 120 orders of generated camps.
 - Mornings. One whose best move gains 60 is kept, one that gains 59 isn't, and 1,100 seeds are checked against a record of their mornings. A later day's seed is skipped at the same edge, and the search for one is tried with every set of urgencies.
-- The rounds, against a referee that replays generated games and seasons: who speaks first, who is asked, which answers are recorded, and whose answers the camp learns from. It shares the herders' search and their way of learning, which are tested on examples. These games have tips, which are also tried at generated wells.
+- The rounds, against a referee that replays generated games and seasons: who speaks first, which deals your refusals rule out, who is asked, which answers are recorded, and whose answers the camp learns from. It shares the herders' search and their way of learning, which are tested on examples. These games have tips, which are also tried at generated wells.
 - Secrets, in twin games that differ only in one herder's urgency. If it's a computer herder's, the screens and the guesses match until someone offers or answers differently. If it's yours, the camp acts the same throughout. The lowest and highest claims have no twin: 2 a minute can only mean 1, and 10 only 6. Twin seasons are compared too, with their notes, unless they come to different wells: which seeds are skipped goes by the true urgencies.
 - Notes, against those of a listener who only reads the screen in generated seasons.
-- What's printed. The times, dates and gains in offers, the line, the ideas, each day's end and the results are worked out afresh for generated games. Layout, stories and the best possible line have examples, and sixteen whole games are compared with the transcripts in src/transcripts.
+- What's printed. The times, dates and gains in offers, the line, the ideas, each day's end and the results are worked out afresh for generated games. Layout, stories and the best possible line have examples, and 21 whole games are compared with the transcripts in src/transcripts.
 - Reading your commands. Payments in new and countered drafts are checked against a ledger. A line that ends in `offer` is compared with typing `offer` afterwards, which checks what's shown and drafted when it's held back.
 
 ## What's checked as it runs

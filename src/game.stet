@@ -288,6 +288,7 @@ pub fn Game.play(edit self, move: Move) {
     (:your_turn, :tip(dates)) => @tip(dates)
     (:your_turn, :pass) => @give_floor_to_computers()
     (:awaiting_answer(proposal), :accept | :refuse) => {
+      @stage = :your_turn  // The offer stops waiting before it goes on the record.
       @hear(proposal, if move is :accept { :yes } else { :no })
       @end_round()
     }
@@ -367,23 +368,28 @@ fn Game.next_proposal(self) -> Proposal? {
       and @morning.mind(proposer).gain(@market.terms(deal, proposer)) > 0
   }
 
-  // It never proposes one that was refused before.
+  // It never proposes one that was refused before, or that's no better for you than one you
+  // refused.
   claim if result is some(proposal) {
     every past in @hearings { past.is_settled or past.proposal.deal != proposal.deal }
+      and beats_your_refusals(proposal.deal, @market.order, @hearings)
   }
 
   // It searches with its own mind, and knows the others only by the camp's guesses.
-  claim before Searcher.best_deal(asker, _, _) {
+  claim before Searcher.best_deal(asker, _, _, _) {
     asker.herder != :you
       and asker.mind == @morning.mind(asker.herder)
       and identical(asker.guesses, @guesses[..])
   }
 
   refused = @hearings.filter(past => not past.is_settled).map(past => past.proposal.deal)
+  refused_by_you = @hearings
+    .filter(past => past.answers[Int(Herder.you)] == :no and past.order_before == @market.order)
+    .map(past => past.proposal.deal)
   for wait in 0..computers.size {
     herder = computers[(@round - 1 + wait) % computers.size]
     searcher = Searcher { herder, mind: @morning.mind(herder), round: @round, guesses: @guesses }
-    if searcher.best_deal(@market, refused) is some(deal) {
+    if searcher.best_deal(@market, refused, refused_by_you) is some(deal) {
       return Proposal { proposer: herder, deal }
     }
   }
@@ -448,6 +454,9 @@ fn Game.learn_from(edit self, deal: Deal, answers: [Answer?; 5]) {
 
 // Collects the answers, lets the camp learn from them, and settles the deal if it has its consents.
 fn Game.hear(edit self, proposal: Proposal, yours: Answer?) {
+  proved require @stage is :your_turn
+  proved require proposal.proposer == :you
+    or beats_your_refusals(proposal.deal, @market.order, @hearings)
   claim yours == :yes or spares_you(old @market, @market)
   claim @market == old @market or carries_out(proposal.deal, old @market, @market)
   claim @hearings.last() is some(heard)

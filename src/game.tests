@@ -218,7 +218,7 @@ fn Referee.proposal(self, round: Round) -> Proposal? {
 
     // Goes down the herder's deals, from the most promising, to one that it may offer.
     var passed_over = copy @refused
-    while searcher.best_deal(@market, passed_over) is some(deal) {
+    while searcher.best_deal(@market, passed_over, []) is some(deal) {
       if @best_refused.get((@market.order, deal.order)) is some(dates) and deal.dates[0] <= dates {
         passed_over.push(deal)
       } else {

@@ -37,10 +37,20 @@ fn Searcher.prospect(self, market: Market, deal: Deal) -> F64 {
   prospect
 }
 
-// Returns the most promising deal that moves the searcher, and that hasn't been refused before.
-pub fn Searcher.best_deal(self, market: Market, refused: [Deal]) -> Deal? {
+// A deal isn't offered twice, and a line that you refused only comes back with more dates for you.
+fn is_new(deal: Deal, refused: [Deal], refused_by_you: [Deal]) -> Bool {
+  you = Int(Herder.you)
+  not refused.has(deal)
+    and refused_by_you.all(past => past.order != deal.order or past.dates[you] < deal.dates[you])
+}
+
+// Returns the most promising new deal that moves the searcher. `refused` has all of the day's
+// refused deals, and `refused_by_you` those that you refused from the line as it now stands.
+pub fn Searcher.best_deal(self, market: Market, refused: [Deal], refused_by_you: [Deal]) -> Deal? {
   claim if result is some(deal) {
-    market.is_sound(deal) and @mind.gain(market.terms(deal, @herder)) > 0 and not refused.has(deal)
+    market.is_sound(deal)
+      and @mind.gain(market.terms(deal, @herder)) > 0
+      and is_new(deal, refused, refused_by_you)
   }
 
   var candidates = List<Deal>()
@@ -48,7 +58,7 @@ pub fn Searcher.best_deal(self, market: Market, refused: [Deal]) -> Deal? {
     for confidence in confidences {
       deal = @priced(market, order, confidence) else continue
       is_worthwhile = @mind.answer(market.terms(deal, @herder), @round) is :yes
-      if is_worthwhile and market.flaw(deal) is none and not refused.has(deal) {
+      if is_worthwhile and market.flaw(deal) is none and is_new(deal, refused, refused_by_you) {
         candidates.push(deal)
       }
     }

@@ -80,20 +80,18 @@ No deal.
 Round 5 of 6. They guess that your minute is worth 2.7. Your move?
 
 Amina offers:
-     Herder  Done           Change  Dates
-  1  Amina   6:10  166 min earlier   -202
-  2  Bashir  6:36   33 min earlier    -93
-  3  Chadia  7:52   34 min earlier   -128
-  4  You     8:09   33 min earlier    -31  you gain 68 in all
-  5  Daoud   8:56    147 min later   +454  claims that the delay costs 588
+     Herder  Done          Change  Dates
+  1  Daoud   6:29            same
+  2  Bashir  7:09            same
+  3  Amina   7:22  94 min earlier    -68
+  4  You     7:39  63 min earlier   -118  you gain 71 in all
+  5  Chadia  8:56    30 min later   +186  claims that the delay costs 240
 
 Yes, no or counter?
-Bashir agrees.
 Chadia agrees.
-Daoud agrees.
 No deal.
 
-Round 6 of 6. They guess that your minute is worth 2.7. Your move?
+Round 6 of 6. They guess that your minute is worth 2.1. Your move?
 
 You offer:
      Herder  Done          Change  Dates
@@ -112,7 +110,7 @@ The bargain is struck.
   4  Chadia      23   8/min    581   92 L  8:42            ####......
   5  Amina        4   6/min    500   84 L  8:56                      ##
 
-Round 6 of 6. They guess that your minute is worth 3.2. Your move?
+Round 6 of 6. They guess that your minute is worth 3.0. Your move?
      Herder  Camels  Claims  Dates  Finds  Done  # watering  . waiting
   1  Daoud       14   4/min    500  300 L  6:29  ###
   2  Bashir      12   7/min    500   88 L  7:09     ###..
@@ -142,5 +140,5 @@ The truth comes out:
 
 Together you gained 148 of a possible 458.
 The best line was You, Amina, Bashir, Chadia, Daoud.
-They guessed that your minute was worth 3.2, and it was 3.
+They guessed that your minute was worth 3.0, and it was 3.
 You leave 147 dates better off than you came. Nobody bargained better!
