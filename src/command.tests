@@ -34,6 +34,9 @@ expect parse("order a b c d a") fails Mistake.not_everyone
 expect parse("pay me 5") fails Mistake.self_payment
 expect parse("pay a -5") fails Mistake.no_amount
 expect parse("ask a 99999999999999999999") fails Mistake.no_amount
+expect parse("pay a 1,000") fails Mistake.no_amount
+expect parse("ask d 1,000") fails Mistake.no_amount
+expect parse("move 1,2") fails Mistake.no_place
 
 test "notes are on exactly one of the other herders" {
   names = each("", "me", "you", "a b", "a a", "a me", "zara", "a offer")

@@ -107,6 +107,7 @@ test "whole games print what their transcripts say" with scenarios {
     ("refused_all_day", "--seed 97"),
     ("other_deal_struck", "--seed 405"),
     ("no_other_deal", "--seed 1495"),
+    ("commas", "--seed 7"),
   )
   with_game(() => {
     played = run_command(options, input: transcript("{name}.in"))
