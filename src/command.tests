@@ -59,6 +59,45 @@ test "a tip takes the amounts that pay does" {
   expect paid == drafting(:payment(:amina, dates))
 }
 
+// What a line is taken to mean, or what's said to be wrong with it.
+fn reading(typed: Str) -> Text {
+  parsed = parse(typed) catch mistake { return mistake.message }
+  "{parsed}"
+}
+
+const pieces = ["", " ", "1", "000", "-5", "b", "é", "offer"]
+
+test "in any command, a comma between digits is read as a point would be, and any other as a space" {
+  start =
+    each("", "pay a", "ask d ", "tip ", "move ", "move b ", "swap ", "notes", "order c me a d")
+  for first in pieces {
+    for second in pieces {
+      for third in pieces {
+        expect reading("{start}{first},{second},{third}")
+          == reading(start + first + mark(first, second) + second + mark(second, third) + third)
+      }
+    }
+  }
+}
+
+// What a comma between two pieces stands for.
+fn mark(before: Str, after: Str) -> Str {
+  if before is "1" | "000" | "-5" and after is "1" | "000" { "." } else { " " }
+}
+
+test "a number with commas in it gets the message for what it was meant to be" (
+  first: u16,
+  second: u16,
+  more: List<u16>,
+) {
+  number = ([first, second] + more).map(group => "{group}").join(",")
+  expect parse("pay a {number}") fails Mistake.no_amount
+  expect parse("swap d, ask d {number}, offer") fails Mistake.no_amount
+  expect parse("tip {number}") fails Mistake.no_tip_amount
+  expect parse("move {number}") fails Mistake.no_place
+  expect parse("move b {number} pay b 5") fails Mistake.no_place
+}
+
 const vocabulary = [
   "", "y", "yes", "n", "no", "?", "counter", "pass", "quit", "offer", "swap", "move", "pay", "ask",
   "next", "notes", "tip", "a", "me", "1",
