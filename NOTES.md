@@ -43,6 +43,7 @@ These hold on every day of a season.
 - A payment is rejected until the draft changes the line.
 - In a countered draft, your dates are a payment between you and the proposer, and everyone else's stay with the proposer. So if Amina offers you 65 and Bashir 35, `ask amina 80` gets you 80 and costs her 115.
 - A tip is recorded as an offer of yours, even a tip of 0, so a computer herder never offers the deal of a tip that was refused that day. It's never held back, and never becomes your draft.
+- A comma with a digit on each side is part of its word, and such a word isn't a number, so `pay a 1,000` is answered as `pay a 3.5` is. Any other comma separates words.
 - `tip` has to begin its line, and be followed by one amount from 0 to 2500 and nothing else. So `swap a tip 30` is an unknown command.
 - A tip is turned away, and not used up, for the first of these that applies: its amount is wrong, an offer is waiting for you, you've already tipped today, nobody is ahead of you, you don't have the dates, or the trade would make anyone but the herder ahead finish later.
 - Any bargain drops your draft, even if the next one puts the line back as it was. The line is then shown again, unless the day is over.

@@ -116,7 +116,7 @@ They're proved of the game's moves, its drafts and its record of offers. All of 
 - The rounds, against a referee that replays generated games and seasons: who speaks first, which deals your refusals rule out, who is asked, which answers are recorded, and whose answers the camp learns from. It shares the herders' search and their way of learning, which are tested on examples. These games have tips, which are also tried at generated wells.
 - Secrets, in twin games that differ only in one herder's urgency. If it's a computer herder's, the screens and the guesses match until someone offers or answers differently. If it's yours, the camp acts the same throughout. The lowest and highest claims have no twin: 2 a minute can only mean 1, and 10 only 6. Twin seasons are compared too, with their notes, unless they come to different wells: which seeds are skipped goes by the true urgencies.
 - Notes, against those of a listener who only reads the screen in generated seasons.
-- What's printed. The times, dates and gains in offers, the line, the ideas, each day's end and the results are worked out afresh for generated games. Layout, stories and the best possible line have examples, and 21 whole games are compared with the transcripts in src/transcripts.
+- What's printed. The times, dates and gains in offers, the line, the ideas, each day's end and the results are worked out afresh for generated games. Layout, stories and the best possible line have examples, and 22 whole games are compared with the transcripts in src/transcripts.
 - Reading your commands. Payments in new and countered drafts are checked against a ledger. A line that ends in `offer` is compared with typing `offer` afterwards, which checks what's shown and drafted when it's held back.
 
 ## What's checked as it runs

@@ -33,7 +33,7 @@ pub table Mistake | message: Str {
 }
 
 pub fn parse(text: Str) -> Command {
-  lower = text.lower_ascii().replace(",", " ")
+  lower = commas_to_spaces(text.lower_ascii())
   var words = Words { items: lower.words().list() }
   if words.items.is_empty() { return :blank }
   if words.items is [only] and single_word(only) is some(word) { return :word(word) }
@@ -51,6 +51,18 @@ pub fn parse(text: Str) -> Command {
   }
 
   :draft(edits, then_offer: false)
+}
+
+// A comma separates words, unless it has a digit on each side, as in 1,000.
+fn commas_to_spaces(text: Str) -> Text {
+  var bytes = copy text.bytes
+  for at, byte in text.bytes {
+    is_between_digits =
+      0 < at < text.size - 1 and text[at - 1].is_digit() and text[at + 1].is_digit()
+    if byte == ',' and not is_between_digits { bytes[at] = ' ' }
+  }
+
+  bytes.into_text() else panic("only ASCII was changed")
 }
 
 fn single_word(text: Str) -> Word? {

@@ -32,3 +32,6 @@ expect_text 'Name one of the other herders'
 
 { printf 'tip '; head -c 10000000 /dev/zero | tr '\0' 9; } | "$PROGRAM" --seed 1 > out
 expect_text 'Give a whole number of dates that you could pay'
+
+{ printf 'pay a 1'; yes ',000' | head -n 2500000 | tr -d '\n'; } | "$PROGRAM" --seed 1 > out
+expect_text 'Give a whole number of dates that the camp could pay'
