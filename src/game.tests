@@ -95,6 +95,14 @@ test "a line that you refused doesn't come back on worse terms" {
   expect game.stage is :awaiting_answer(next) and next.deal.order != refused.deal.order
 }
 
+test "a deal that a computer herder refused isn't offered again that day" {
+  // Daoud refuses Chadia's offer in round 3, and it would still be her best in round 6.
+  hearings = played_out(Morning.from_seed(243), :refuse).hearings
+  expect hearings[2].answers[Int(Herder.daoud)] == :nearly
+  expect hearings[5].proposal.deal.order == hearings[2].proposal.deal.order
+  expect hearings[5].proposal.deal != hearings[2].proposal.deal
+}
+
 test "a deal that was refused on an earlier day may be offered again" {
   var morning = copy sample_morning
   morning.camp.camels = [18, 2, 5, 12, 8]

@@ -47,7 +47,10 @@ test "an offer that's waiting isn't accepted by quit, by what follows it, or by 
 }
 
 test "a bad option is reported" with scenarios {
-  with_game(() => { expect run_command("--seed camel").exit_code == 2 })
+  with_game(() => {
+    refused = run_command("--seed camel")
+    expect refused.exit_code == 2 and refused.stdout == "" and refused.stderr.contains("--seed")
+  })
 }
 
 test "a season has 1 to 7 days" with scenarios {
@@ -108,6 +111,13 @@ test "whole games print what their transcripts say" with scenarios {
     ("other_deal_struck", "--seed 405"),
     ("no_other_deal", "--seed 1495"),
     ("commas", "--seed 7"),
+    ("help_and_ideas", "--seed 25"),
+    ("ideas_each_day", "--seed 7 --days 2"),
+    ("mistyped_lines", "--seed 4"),
+    ("impossible_drafts", "--seed 7"),
+    ("moving_others", "--seed 45"),
+    ("deal_refused_by_others", "--seed 243"),
+    ("negative_seed", "--seed -2 --days 2"),
   )
   with_game(() => {
     played = run_command(options, input: transcript("{name}.in"))

@@ -1,0 +1,7 @@
+pass
+pass
+pass
+pass
+pass
+no
+pass

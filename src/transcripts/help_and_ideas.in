@@ -1,0 +1,8 @@
+help
+
+pass
+?
+ideas
+line
+n
+quit

@@ -1,0 +1,6 @@
+ideas
+swap amina pay amina 160 offer
+ideas
+next
+ideas
+quit
