@@ -1,7 +1,8 @@
 import ./line { moved, nearby_orders, swapped }
 import ./mind { Mind, Terms }
 import ./model { finishing_times }
-import ./samples { by_name, sample_morning }
+import ./player { Reply, Tip, Turn }
+import ./samples { blocking_amina, by_name, sample_morning }
 
 // You let Amina go first. That saves her 8 minutes, which are worth 16 dates.
 fn sale_to_amina(price: Int) -> Deal {
@@ -104,16 +105,14 @@ test "a deal that a computer herder refused isn't offered again that day" {
 }
 
 test "a deal that was refused on an earlier day may be offered again" {
-  var morning = copy sample_morning
-  morning.camp.camels = [18, 2, 5, 12, 8]
-  var yesterday = Game.new(morning)
+  var yesterday = Game.new(blocking_amina)
   yesterday.play(:pass)
   :awaiting_answer(refused) = copy yesterday.stage else panic("Amina wants to pass you")
   yesterday.play(:refuse)
 
   // Without what it learned from your refusal, the camp has no reason to offer anything else.
-  yesterday.guesses = Game.new(morning).guesses
-  var today = yesterday.followed_by(morning)
+  yesterday.guesses = Game.new(blocking_amina).guesses
+  var today = yesterday.followed_by(blocking_amina)
   today.play(:pass)
   expect today.stage == :awaiting_answer(refused)
 }
@@ -131,10 +130,6 @@ test "the camp learns your urgency from your offers" {
   expect game.guesses[0].urgency() < 2.5
 }
 
-type Rate = Int where 0 <= it <= 10
-type Tip = Int where 0 <= it <= 600
-data Turn { mover: Herder, to: line.Place, rate: Rate, accepts: Bool, tip: Tip? = none }
-
 // Moves someone, and has everyone's minutes paid for at one rate.
 fn offer_for(game: Game, turn: Turn) -> Move {
   var deal = Deal { order: moved(game.market.order, turn.mover, turn.to), dates: [0; 5] }
@@ -143,7 +138,7 @@ fn offer_for(game: Game, turn: Turn) -> Move {
     deal = deal.with_payment(herder, dates, banker: :you) else return :pass
   }
 
-  if game.market.flaw(deal) is none { :offer(deal) } else { :pass }
+  if turn.offers and game.market.flaw(deal) is none { :offer(deal) } else { :pass }
 }
 
 fn is_tip_heard(edit game: Game, dates: Tip) -> Bool {
@@ -161,7 +156,7 @@ test "the hearings account for every change, and each settled one had its consen
     if turn.tip is some(dates) { _ = is_tip_heard(edit game, dates) }
     game.play(offer_for(game, turn))
     if game.stage is :awaiting_answer(_) {
-      game.play(if turn.accepts { :accept } else { :refuse })
+      game.play(if turn.reply is :yes { :accept } else { :refuse })
     }
   }
 
@@ -310,9 +305,9 @@ fn play_day(edit game: Game, edit referee: Referee, turns: [Turn; rounds]) {
     }
 
     if referee.proposal(round) is some(proposal)
-        and referee.hear(round, proposal, if turn.accepts { :yes } else { :no }) {
+        and referee.hear(round, proposal, if turn.reply is :yes { :yes } else { :no }) {
       expect game.stage == :awaiting_answer(proposal)
-      game.play(if turn.accepts { :accept } else { :refuse })
+      game.play(if turn.reply is :yes { :accept } else { :refuse })
     }
 
     expect game.hearings == referee.hearings
@@ -345,7 +340,8 @@ test "later days go as a referee says who only remembers the guesses" (
 test "the referee agrees in games that have every kind of ending to a late proposal" {
   var late = List<Hearing>()
   for seed in 0..20 {
-    turn = Turn { mover: :you, to: seed % 5, rate: seed % 7, accepts: seed % 2 == 0 }
+    reply: Reply = if seed % 2 == 0 { :yes } else { :no }
+    turn = Turn { mover: :you, to: seed % 5, rate: seed % 7, offers: true, reply, tip: none }
     game = refereed(Morning.from_seed(seed), [turn; rounds])
     late += game.hearings.filter(past => past.round > 1 and past.proposal.proposer != :you)
   }

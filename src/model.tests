@@ -1,6 +1,7 @@
 // Slow, plain ways to work out and write what the game shows. They check the real code, so they
 // call none of it.
-import ./line { Camp, Order }
+import ./game { Game }
+import ./line { Camp, Herder, Order }
 import ./well { Camels, Well }
 
 // Goes through the morning a minute at a time, and returns when each herd finishes.
@@ -32,6 +33,14 @@ pub fn finishing_times(camp: Camp, order: Order) -> [Int; 5] {
   var times = [0; 5]
   for place, herder in order { times[Int(herder)] = by_place[place] }
   times
+}
+
+// How much better off the herder is than at the start of the day.
+pub fn modeled_gain(game: Game, herder: Herder) -> Int {
+  i = Int(herder)
+  saved = finishing_times(game.morning.camp, game.morning.order)[i]
+    - finishing_times(game.morning.camp, game.market.order)[i]
+  saved * game.morning.minds[i].urgency + game.market.purses[i] - 500
 }
 
 pub fn time_of_day(minute: Int) -> Text { "{6 + minute / 60}:{minute % 60 / 10}{minute % 10}" }

@@ -1,4 +1,4 @@
-// A morning that the tests share.
+// The mornings that the tests share.
 import ./line { Camp, Order }
 import ./mind { Mind }
 import ./morning { Morning }
@@ -18,4 +18,10 @@ pub const sample_morning = Morning {
     Mind { urgency: 1, bluff: 4 },
     Mind { urgency: 6, bluff: 2 },
   ],
+}
+
+// With two camels behind your eighteen, Amina offers to pass you as soon as she may speak.
+pub const blocking_amina = Morning {
+  ..sample_morning,
+  camp: Camp { ..camp, camels: [18, 2, 5, 12, 8] },
 }

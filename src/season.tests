@@ -1,6 +1,6 @@
 import ./game { OutOfTurn }
 import ./market { Market }
-import ./model { finishing_times }
+import ./model { modeled_gain }
 import ./samples { sample_morning }
 
 fn from_seed(seed: Int, length: Days) -> Season {
@@ -61,13 +61,6 @@ test "a season is over after its last day, or once it's stopped" {
     expect season.is_over() == (day == length)
     if season.is_between_days() { season.begin_next_day() }
   }
-}
-
-fn modeled_gain(game: Game, herder: Herder) -> Int {
-  i = Int(herder)
-  saved = finishing_times(game.morning.camp, game.morning.order)[i]
-    - finishing_times(game.morning.camp, game.market.order)[i]
-  saved * game.morning.minds[i].urgency + game.market.purses[i] - 500
 }
 
 test "finished days stay as they ended, and their gains add up to the season's" (

@@ -2,36 +2,28 @@ import ./game { Game, Hearing, Proposal }
 import ./line { Herder, Order, Place, computers, moved, nearby_orders }
 import ./market { Deal }
 import ./mind { Bluff, Mind, Urgency, rounds }
-import ./model { finishing_times, squeezed, time_of_day, with_sign }
+import ./model { finishing_times, modeled_gain, squeezed, time_of_day, with_sign }
 import ./morning { Morning }
-import ./results
-import ./samples { by_name, sample_morning }
-
-fn one_day(morning: Morning) -> Session { Session.new(Season.new(morning, 0, 1)) }
-
-fn Session.game(self) -> Game { @season.today }
-
-// With two camels behind your eighteen, Amina offers to pass you as soon as she may speak.
-fn blocking_amina() -> Session {
-  var morning = copy sample_morning
-  morning.camp.camels = [18, 2, 5, 12, 8]
-  one_day(morning)
+import ./player {
+  Computer, DayPlan, Tip, Turn, after_typing, game_of, started, whole_game, whole_season,
 }
+import ./results
+import ./samples { blocking_amina, by_name, sample_morning }
 
 fn awaiting_answer() -> Session {
-  var session = blocking_amina()
+  var session = started(blocking_amina)
   expect session.respond("pass").ends_with("Yes, no or counter?\n")
   session
 }
 
 test "drafting costs no turn, and tells the camp nothing" {
-  var session = one_day(sample_morning)
+  var session = started(sample_morning)
   expect session.respond("swap b ask b 200").starts_with("Your draft:\n")
-  expect session.game() == Game.new(sample_morning)
+  expect game_of(session) == Game.new(sample_morning)
 }
 
 test "payments adjust the draft, and a rearrangement starts a new one" {
-  var session = one_day(sample_morning)
+  var session = started(sample_morning)
   _ = session.respond("swap b ask b 200")
   _ = session.respond("ask b 190 ask a 5")
   expect session.draft.deal
@@ -41,40 +33,40 @@ test "payments adjust the draft, and a rearrangement starts a new one" {
 }
 
 test "a payment that comes before any rearrangement isn't shown as drafted" {
-  var session = one_day(Morning.from_seed(4))
+  var session = started(Morning.from_seed(4))
   expect not session.respond("ask amina 200").contains("you gain 200")
-  expect session.draft.deal == Deal.unpaid(session.game().market.order)
+  expect session.draft.deal == Deal.unpaid(game_of(session).market.order)
 }
 
 test "a refused draft is kept for haggling, and a settled one is cleared" {
-  var session = blocking_amina()
+  var session = started(blocking_amina)
   expect session.respond("swap a ask a 290 offer").contains("Amina refuses flatly.\nNo deal.\n")
   _ = session.respond("no")
   expect session.draft.deal.dates == [290, -290, 0, 0, 0]
   expect session.respond("ask a 20 offer").contains("Amina agrees.\nThe bargain is struck.\n")
-  expect session.draft.deal == Deal.unpaid(session.game().market.order)
+  expect session.draft.deal == Deal.unpaid(game_of(session).market.order)
 }
 
 test "a computer herder's bargain drops your draft, and the new line is shown" {
   // Amina needs your yes only if you're in her way.
   is_asked = each(false, true)
-  var session = if is_asked { blocking_amina() } else { one_day(sample_morning) }
+  var session = started(if is_asked { blocking_amina } else { sample_morning })
   _ = session.respond("swap d pay d 9")
   var reply = session.respond("pass")
   if is_asked { reply = session.respond("yes") }
 
-  expect session.game().market.order != by_name
-  expect session.draft.deal == Deal.unpaid(session.game().market.order)
-  expect reply.contains(view.line_table(session.game()))
+  expect game_of(session).market.order != by_name
+  expect session.draft.deal == Deal.unpaid(game_of(session).market.order)
+  expect reply.contains(view.line_table(game_of(session)))
 }
 
 test "a settled draft is dropped even if the next bargain puts the line back" {
-  var session = one_day(Morning.from_seed(45))
+  var session = started(Morning.from_seed(45))
   reply = session.respond("swap a c pay a 100 offer")
-  expect session.game().hearings.map(hearing => hearing.is_settled) == [true, true]
-  expect session.game().market.order == session.game().morning.order
+  expect game_of(session).hearings.map(hearing => hearing.is_settled) == [true, true]
+  expect game_of(session).market.order == game_of(session).morning.order
 
-  expect reply.contains(view.line_table(session.game()))
+  expect reply.contains(view.line_table(game_of(session)))
   expect session.respond("offer").starts_with("An offer has to change the line.")
 }
 
@@ -89,38 +81,32 @@ test "a line that can't be obeyed says why, and changes nothing" {
     ("counter", "Nobody is waiting for your answer."),
     ("sing", "I don't know that command."),
   )
-  var session = one_day(sample_morning)
+  var session = started(sample_morning)
   expect session.respond(typed).starts_with(reply)
-  expect session.game() == Game.new(sample_morning)
+  expect game_of(session) == Game.new(sample_morning)
 }
 
 test "only yes accepts an offer" {
   var session = awaiting_answer()
   _ = session.respond(each("no", "counter", "quit", "pass", "offer", "", "yes please", "line"))
-  expect session.game().market.order == by_name
+  expect game_of(session).market.order == by_name
 }
 
 test "yes strikes the bargain, and counter makes it your draft" {
   var accepting = awaiting_answer(), countering = awaiting_answer()
   expect accepting.respond("yes").contains("The bargain is struck.\n")
   expect countering.respond("counter").contains("No deal.\n")
-  expect countering.draft.deal == accepting.game().hearings[0].proposal.deal
-  expect accepting.game().market.order == countering.draft.deal.order
+  expect countering.draft.deal == game_of(accepting).hearings[0].proposal.deal
+  expect game_of(accepting).market.order == countering.draft.deal.order
 }
 
 test "asking for more in a counter gets you more, whoever else is paid" {
   // Amina offers you 65 dates, and Bashir 35.
-  var session = one_day(Morning.from_seed(25))
+  var session = started(Morning.from_seed(25))
   for typed in ["pass", "counter", "ask amina 80 offer"] { _ = session.respond(typed) }
 
-  expect session.game().hearings[0].proposal.deal.dates == [65, -100, 35, 0, 0]
-  expect session.game().hearings[1].proposal.deal.dates == [80, -115, 35, 0, 0]
-}
-
-fn after_typing(seed: Int, lines: [Str]) -> Session {
-  var session = one_day(Morning.from_seed(seed))
-  for typed in lines { _ = session.respond(typed) }
-  session
+  expect game_of(session).hearings[0].proposal.deal.dates == [65, -100, 35, 0, 0]
+  expect game_of(session).hearings[1].proposal.deal.dates == [80, -115, 35, 0, 0]
 }
 
 const not_offered = "That line drops your draft's payments, so it wasn't offered.\n"
@@ -138,21 +124,21 @@ test "a line that drops the draft's payments shows the new draft, and doesn't of
     Nobody can refuse this. Type offer to make it so.
 
     """
-  expect session.game() == Game.new(Morning.from_seed(4))
+  expect game_of(session) == Game.new(Morning.from_seed(4))
 }
 
 test "a draft that was held back stands, and offer then offers it without payments" {
   var session = after_typing(4, ["swap a ask a 200"])
   expect session.respond("swap a offer").starts_with(not_offered)
   expect session.respond("offer").contains("The bargain is struck.\n")
-  expect session.game().hearings[0].round == 1
-  expect session.game().hearings[0].proposal.deal
+  expect game_of(session).hearings[0].round == 1
+  expect game_of(session).hearings[0].proposal.deal
     == Deal.unpaid([:amina, :chadia, :you, :bashir, :daoud])
 }
 
 test "the payments of a countered draft hold an offer back" {
   var session = after_typing(25, ["pass", "counter"])
-  game = session.game()
+  game = game_of(session)
   expect session.respond("move 3 offer") == not_offered + """
     Your draft:
          Herder  Done          Change  Dates
@@ -164,12 +150,12 @@ test "the payments of a countered draft hold an offer back" {
     Nobody can refuse this. Type offer to make it so.
 
     """
-  expect session.game() == game
+  expect game_of(session) == game
 }
 
 test "the payments of a refused offer hold the next one back" {
   var session = after_typing(12, ["swap a pay a 1 offer"])
-  game = session.game()
+  game = game_of(session)
   expect session.respond("swap b offer") == not_offered + """
     Your draft:
          Herder  Done          Change  Dates
@@ -181,14 +167,14 @@ test "the payments of a refused offer hold the next one back" {
     It needs a yes from Bashir. Use pay, ask or offer.
 
     """
-  expect session.game() == game
+  expect game_of(session) == game
 }
 
 test "a payment of 0 is one of the line's own, so the line is offered" {
   var session = after_typing(4, ["swap a ask a 200"])
   expect session.respond("move 3 ask a 0 offer").starts_with("\nYou offer:\n")
-  expect session.game().hearings[0].is_settled
-  expect session.game().hearings[0].proposal.deal
+  expect game_of(session).hearings[0].is_settled
+  expect game_of(session).hearings[0].proposal.deal
     == Deal.unpaid([:chadia, :amina, :you, :bashir, :daoud])
 }
 
@@ -198,8 +184,8 @@ test "a line that leaves the order alone is only rejected, and an unpaid draft h
     == "An offer has to change the line. Use swap, move or order.\n"
   expect session.respond("move 2").starts_with("Your draft:\n")
   expect session.respond("move 3 offer").starts_with("\nYou offer:\n")
-  expect session.game().hearings[0].is_settled
-  expect session.game().hearings[0].proposal.deal
+  expect game_of(session).hearings[0].is_settled
+  expect game_of(session).hearings[0].proposal.deal
     == Deal.unpaid([:chadia, :amina, :you, :bashir, :daoud])
 }
 
@@ -234,9 +220,9 @@ test "a tip that's struck drops your draft, and one that's refused leaves it" {
   before = after_typing(7, ["swap b ask b 200"])
   var session = copy before
   reply = session.respond(typed)
-  expect reply.contains(view.line_table(session.game())) == is_struck
+  expect reply.contains(view.line_table(game_of(session))) == is_struck
   expect session.draft
-    == if is_struck { Draft.unpaid(session.game().market.order) } else { before.draft }
+    == if is_struck { Draft.unpaid(game_of(session).market.order) } else { before.draft }
 }
 
 test "a tip that's turned away is given the first reason that applies, and changes nothing" {
@@ -266,13 +252,14 @@ test "a tip that would delay others is turned away, whatever its amount, and cha
 }
 
 test "each idea can be typed as it's shown, and is worth what it says" {
-  var session = one_day(sample_morning)
+  var session = started(sample_morning)
   rows = session.respond("ideas").lines().map(row => "{row}")
   expect rows.size == 10
   for row in rows[2..9] {
     [verb, target, worth, ..] = row.words().list() else panic("a short row")
     _ = session.respond("{verb} {target}")
-    expect worth.to_int() == 3 * session.game().market.minutes_saved(session.draft.deal.order, :you)
+    expect worth.to_int()
+      == 3 * game_of(session).market.minutes_saved(session.draft.deal.order, :you)
   }
 }
 
@@ -297,13 +284,13 @@ test "whatever is typed, only offer, yes or a tip can delay you or cost you date
   seed: Int,
   lines: List<(Phrase, Phrase?)>,
 ) {
-  var session = one_day(Morning.from_seed(seed))
+  var session = started(Morning.from_seed(seed))
   for (first, second) in lines {
     if session.is_over() { break }
-    before = session.game().market
+    before = game_of(session).market
     expect not session.respond("{first.text} {second?.text else ""}").is_empty()
 
-    after = session.game().market
+    after = game_of(session).market
     if first is :tip and second is none {
       expect after.finish(:you) <= before.finish(:you)
       expect after.purse(:you) == before.purse(:you) - if after == before { 0 } else { 90 }
@@ -321,66 +308,19 @@ test "whatever is typed, a draft only has payments if it changes the line" (
   seed: Int,
   lines: List<(Phrase, Phrase?)>,
 ) {
-  var session = one_day(Morning.from_seed(seed))
+  var session = started(Morning.from_seed(seed))
   for (first, second) in lines {
     if session.is_over() { break }
     _ = session.respond("{first.text} {second?.text else ""}")
     deal = session.draft.deal
-    expect deal.order != session.game().market.order or deal.dates == [0; 5]
+    expect deal.order != game_of(session).market.order or deal.dates == [0; 5]
   }
 }
 
-type Rate = Int where 0 <= it <= 10
-type Reply = yes | no | counter
-data Turn { mover: Herder, to: Place, rate: Rate, offers: Bool, reply: Reply, tip: Amount? }
-
-// Moves someone, pays for each delay at one rate, and asks a date for each minute that's saved.
-fn draft_for(game: Game, turn: Turn) -> Text {
-  var typed = "move {turn.mover.name} {turn.to + 1}"
-  for herder in computers {
-    saved = game.market.minutes_saved(moved(game.market.order, turn.mover, turn.to), herder)
-    if saved < 0 { typed.add(" pay {herder.name} {-saved * turn.rate}") }
-    if saved > 0 { typed.add(" ask {herder.name} {saved}") }
-  }
-
-  typed
-}
-
-fn whole_game(morning: Morning, turns: [Turn; rounds]) -> List<Text> {
-  var session = one_day(morning)
-  lines = whole_day(edit session, turns)
-  expect session.is_over()
-  lines
-}
-
-// What a player types in all six rounds, looking around before each decision.
-fn whole_day(edit session: Session, turns: [Turn; rounds]) -> List<Text> {
-  var lines = List<Text>()
-  for turn in turns {
-    if turn.tip is some(dates) {
-      _ = session.respond("tip {dates}")
-      lines.push("tip {dates}")
-    }
-
-    drafted = draft_for(session.game(), turn)
-    _ = session.respond(drafted)
-    can_offer = session.game().market.flaw(session.draft.deal) is none
-    decision = if turn.offers and can_offer { "offer" } else { "pass" }
-    _ = session.respond(decision)
-    lines += ["line", "ideas", drafted, decision]
-
-    if session.game().stage is :awaiting_answer(_) {
-      _ = session.respond(turn.reply.name)
-      lines += ["line", "ideas", turn.reply.name]
-    }
-  }
-
-  lines
-}
-
-type Amount = Int where 0 <= it <= 300
-type Computer = Int where 1 <= it <= 4
-data Haggle { with_whom: Computer, is_asking: Bool, dates: Amount }
+// These are small so that a draft's totals stay within the camp's 2500 dates. The ledger below
+// doesn't model the rejection of larger ones.
+type SmallPayment = Int where 0 <= it <= 300
+data Haggle { with_whom: Computer, is_asking: Bool, dates: SmallPayment }
 
 // Types each payment, and keeps a ledger of what the help says that it means: the dates that go
 // from you to that herder. `owed` starts as those that the draft already has.
@@ -405,11 +345,11 @@ test "pay and ask only move dates between you and the herder that they name" (
   haggles: [Haggle; 5],
 ) {
   morning = Morning.from_seed(seed)
-  var session = one_day(morning)
+  var session = started(morning)
   for typed in whole_game(morning, turns) {
     if typed == "line"
-        and session.game().round < rounds
-        and session.game().stage is :awaiting_answer(Proposal { proposer, deal }) {
+        and game_of(session).round < rounds
+        and game_of(session).stage is :awaiting_answer(Proposal { proposer, deal }) {
       var countering = copy session, owed = [0; 5]
       _ = countering.respond("counter")
       owed[Int(proposer)] = -deal.dates[0]
@@ -450,18 +390,18 @@ fn check_offer_in_one_line(session: Session, shuffle: Shuffle?, price: Price?) {
   is_held = shuffle is not none
     and price is none
     and session.draft.deal.dates.any(dates => dates != 0)
-    and careful.draft.deal.order != session.game().market.order
+    and careful.draft.deal.order != game_of(session).market.order
   if not is_drafted {
     expect reply == shown
   } else if is_held {
     expect reply == not_offered + shown
-    expect hasty.game() == session.game() and hasty.draft.deal.dates == [0; 5]
+    expect game_of(hasty) == game_of(session) and hasty.draft.deal.dates == [0; 5]
   } else {
     expect reply == careful.respond("offer")
   }
 
   is_same_line = reply.starts_with("An offer has to change the line.")
-  expect hasty.game() == careful.game()
+  expect game_of(hasty) == game_of(careful)
   expect hasty.draft == if is_same_line { session.draft } else { careful.draft }
 }
 
@@ -472,10 +412,10 @@ test "offer at the end of a line is held back exactly if that line only drops th
   price: Price,
 ) {
   morning = Morning.from_seed(seed)
-  var session = one_day(morning)
+  var session = started(morning)
   for typed in whole_game(morning, turns) {
     // These come as a turn begins, and once the turn's own draft has been typed.
-    if session.game().stage is :your_turn and typed is "line" | "offer" | "pass" {
+    if game_of(session).stage is :your_turn and typed is "line" | "offer" | "pass" {
       check_offer_in_one_line(session, shuffle, none)
       check_offer_in_one_line(session, shuffle, price)
       check_offer_in_one_line(session, none, price)
@@ -587,7 +527,7 @@ fn check_tip(before: Session, typed: Str) {
   var session = copy before
   reply = session.respond(typed)
   dates = typed.trim_prefix("tip ").to_int() else panic("a tip has an amount")
-  game = before.game()
+  game = game_of(before)
   place = game.market.order.find(:you) else panic("you're in the line")
   reason: Text? = if game.stage is not :your_turn {
     "Answer the offer first.\n{view.prompt(before.season)}"
@@ -608,14 +548,14 @@ fn check_tip(before: Session, typed: Str) {
     return
   }
 
-  [heard] = session.game().hearings[game.hearings.size..] else panic("only the tip is heard")
+  [heard] = game_of(session).hearings[game.hearings.size..] else panic("only the tip is heard")
   expect heard.proposal.deal.order == moved(game.market.order, :you, place - 1)
   expect heard.proposal.deal.dates[Int(game.market.order[place - 1])] == dates
-  expect session.game().round == game.round and session.game().stage is :your_turn
+  expect game_of(session).round == game.round and game_of(session).stage is :your_turn
   expect squeezed(reply)
     == expected_offer(game.morning, game.market.order, heard.proposal)
       + expected_verdict(heard)
-      + (if heard.is_settled { squeezed(view.line_table(session.game())) } else { "" })
+      + (if heard.is_settled { squeezed(view.line_table(game_of(session))) } else { "" })
       + view.prompt(session.season)
   expect session.draft
     == if heard.is_settled { Draft.unpaid(heard.proposal.deal.order) } else { before.draft }
@@ -624,20 +564,20 @@ fn check_tip(before: Session, typed: Str) {
 test "a day's first tip can come at any point, with a draft or without" (
   seed: Int,
   turns: [Turn; rounds],
-  dates: Amount,
+  dates: Tip,
 ) {
   morning = Morning.from_seed(seed)
-  var session = one_day(morning), untipped = copy turns
+  var session = started(morning), untipped = copy turns
   for edit turn in untipped { turn.tip = none }
   for typed in whole_game(morning, untipped) {
-    if typed is "line" | "offer" | "pass" { check_tip(session, "tip {2 * dates}") }
+    if typed is "line" | "offer" | "pass" { check_tip(session, "tip {dates}") }
     _ = session.respond(typed)
   }
 }
 
 // Few seeds have a tip that would delay others, but many of these mornings do.
-test "at any well, a tip is heard or is given its reason" (morning: Morning, dates: Amount) {
-  check_tip(one_day(morning), "tip {2 * dates}")
+test "at any well, a tip is heard or is given its reason" (morning: Morning, dates: Tip) {
+  check_tip(started(morning), "tip {dates}")
 }
 
 test "each offer and answer is shown once, with the minutes and dates that were at stake" (
@@ -645,40 +585,41 @@ test "each offer and answer is shown once, with the minutes and dates that were 
   turns: [Turn; rounds],
 ) {
   morning = Morning.from_seed(seed)
-  var session = one_day(morning)
+  var session = started(morning)
   for typed in whole_game(morning, turns) {
     before = session
     reply = session.respond(typed)
     if typed is "offer" | "pass" | "yes" | "no" | "counter" {
-      var expected = expected_report(before.game(), session.game())
+      var expected = expected_report(game_of(before), game_of(session))
       if typed == "counter"
-          and before.game().round < 6
-          and before.game().stage is :awaiting_answer(refused) {
-        expected += squeezed(view.draft(session.game(), refused.deal))
+          and game_of(before).round < 6
+          and game_of(before).stage is :awaiting_answer(refused) {
+        expected += squeezed(view.draft(game_of(session), refused.deal))
       }
 
       expect squeezed(reply) == expected
     } else if typed.starts_with("tip ") {
       check_tip(before, typed)
     } else {
-      expect session.game() == before.game()
+      expect game_of(session) == game_of(before)
     }
 
     // What you offer is the draft, on the terms that the draft showed.
     if typed == "offer" {
-      expect session.game().hearings[before.game().hearings.size].proposal.deal == before.draft.deal
-      expect reply.lines()[2..8] == view.draft(before.game(), before.draft.deal).lines()[1..7]
+      expect game_of(session).hearings[game_of(before).hearings.size].proposal.deal
+        == before.draft.deal
+      expect reply.lines()[2..8] == view.draft(game_of(before), before.draft.deal).lines()[1..7]
     }
   }
 }
 
 fn check_line(edit session: Session) {
   rows = squeezed(session.respond("line"))
-  market = session.game().market
+  market = game_of(session).market
   times = finishing_times(market.camp, market.order)
   for place, herder in market.order {
     i = Int(herder)
-    Mind { urgency, bluff } = session.game().morning.minds[i]
+    Mind { urgency, bluff } = game_of(session).morning.minds[i]
     claimed = if herder == :you { "" } else { " {urgency + bluff}/min" }
     row = rows.lines()[place + 1]
     expect row.starts_with(
@@ -691,14 +632,14 @@ fn check_line(edit session: Session) {
 // Types each idea as it's shown, and expects a draft that does to everyone what the idea said.
 fn check_ideas(edit session: Session) {
   rows = squeezed(session.respond("ideas")).lines().map(row => "{row}")
-  (camp, order) = (session.game().market.camp, session.game().market.order)
+  (camp, order) = (game_of(session).market.camp, game_of(session).market.order)
   before = finishing_times(camp, order)
   var drafted = List<Order>()
   for row in rows[2..rows.size - 1] {
     words = row.words().list()
     _ = session.respond(words[..2].join(" "))
     after = finishing_times(camp, session.draft.deal.order)
-    expect words[2].to_int() == session.game().morning.minds[0].urgency * (before[0] - after[0])
+    expect words[2].to_int() == game_of(session).morning.minds[0].urgency * (before[0] - after[0])
     for i in 0..5 { expect words[3 + i].to_int() == before[i] - after[i] }
     drafted.push(session.draft.deal.order)
   }
@@ -711,11 +652,11 @@ test "the line, the ideas and a new draft all go by the line as it stands" (
   turns: [Turn; rounds],
 ) {
   morning = Morning.from_seed(seed)
-  var session = one_day(morning)
+  var session = started(morning)
   for typed in whole_game(morning, turns) {
     if typed == "line" {
       check_line(edit session)
-    } else if typed == "ideas" and session.game().stage is :your_turn {
+    } else if typed == "ideas" and game_of(session).stage is :your_turn {
       check_ideas(edit session)
     } else {
       _ = session.respond(typed)
@@ -741,16 +682,17 @@ test "until a herder acts on its urgency, neither you nor the camp can tell it f
 }
 
 fn compare_until_the_talk_differs(morning: Morning, twin: Morning, lines: [Text]) {
-  var one = one_day(morning), other = one_day(twin)
+  var one = started(morning), other = started(twin)
   expect view.opening(one.season, 1) == view.opening(other.season, 1)
   for typed in lines {
     (reply, other_reply) = (one.respond(typed), other.respond(typed))
-    if one.game().hearings != other.game().hearings or one.game().stage != other.game().stage {
+    if game_of(one).hearings != game_of(other).hearings
+        or game_of(one).stage != game_of(other).stage {
       return
     }
 
     expect reply == other_reply
-    expect one.game().guesses == other.game().guesses
+    expect game_of(one).guesses == game_of(other).guesses
   }
 }
 
@@ -763,43 +705,37 @@ test "whatever you offer and answer, the camp acts the same for any urgency of y
   var twin = copy morning
   twin.minds[0] = yours
 
-  var one = one_day(morning), other = one_day(twin)
+  var one = started(morning), other = started(twin)
   for typed in whole_game(morning, turns) {
     _ = one.respond(typed)
     _ = other.respond(typed)
-    expect one.game().hearings == other.game().hearings
-      and one.game().guesses == other.game().guesses
+    expect game_of(one).hearings == game_of(other).hearings
+      and game_of(one).guesses == game_of(other).guesses
   }
 }
 
-fn season_after(seed: Int, length: season.Days, lines: [Str]) -> Session {
-  var session = Session.new(Season.new(Morning.from_seed(seed), seed, length))
-  for typed in lines { _ = session.respond(typed) }
-  session
-}
-
 test "next drops a waiting offer and your draft, and the camp learns nothing" {
-  var session = season_after(25, 2, ["swap b ask b 200", "pass"])
-  before = session.game()
+  var session = after_typing(25, ["swap b ask b 200", "pass"], days: 2)
+  before = game_of(session)
   expect before.stage is :awaiting_answer(_)
   expect session.respond("next").starts_with("\nDay 1 is over. Your gain is 0 today, and 0 so far.")
 
   yesterday = session.season.earlier[0]
   expect yesterday.hearings.is_empty() and yesterday.market == before.market
-  expect session.game().guesses == before.guesses
-  expect session.draft == Draft.unpaid(session.game().morning.order)
+  expect game_of(session).guesses == before.guesses
+  expect session.draft == Draft.unpaid(game_of(session).morning.order)
   expect session.respond("yes")
     .starts_with("Nobody is waiting for your answer.\nDay 2 of 2. Round 1")
 }
 
 test "on the last day, next goes straight to the results" {
-  var session = season_after(25, 1, [each("", "pass")])
+  var session = after_typing(25, [each("", "pass")])
   expect session.respond("next") == "" and session.is_over()
 }
 
 test "an offer is noted once it's decided, and never if it's dropped" {
   (typed, is_decided) = each(("yes", true), ("no", true), ("counter", true), ("next", false))
-  var session = season_after(25, 2, ["pass"])
+  var session = after_typing(25, ["pass"], days: 2)
   expect session.respond("notes a") == "There are no notes on Amina yet.\n"
   expect session.respond("notes b") == "There are no notes on Bashir yet.\n"
 
@@ -819,45 +755,21 @@ test "a herder who would pay and gain no time has a note without a rate" {
     """
 }
 
-// A day that's cut short has `next` in place of its line with this number.
-type LineNumber = Int where 0 <= it < 46
-data DayPlan { turns: [Turn; rounds], cut_at: LineNumber? }
-
-fn whole_season(take session: Session, plans: [DayPlan]) -> List<Text> {
-  var lines = List<Text>()
-  for DayPlan { turns, cut_at } in plans {
-    var rehearsal = copy session
-    var day = whole_day(edit rehearsal, turns)
-    if cut_at is some(at) and at < day.size {
-      day.truncate(at)
-      day.push("next")
-    }
-
-    for typed in day { _ = session.respond(typed) }
-    lines += day
-  }
-
-  expect session.is_over()
-  lines
-}
-
 test "a day ends with your gain and the new line, and nothing of the old line or draft" (
   seed: Int,
   plans: [DayPlan; 3],
 ) {
-  var session = season_after(seed, 3, []), finished = List<Game>(), so_far = 0
+  var session = after_typing(seed, [], days: 3), finished = List<Game>(), so_far = 0
   for typed in whole_season(session, plans) {
-    before = session.game()
+    before = game_of(session)
     reply = session.respond(typed)
     if session.season.earlier.size > finished.size {
       ended = session.season.earlier[finished.size]
       finished.push(ended)
-      saved = finishing_times(ended.morning.camp, ended.morning.order)[0]
-        - finishing_times(ended.morning.camp, ended.market.order)[0]
-      gain = saved * ended.morning.minds[0].urgency + ended.market.purses[0] - 500
+      gain = modeled_gain(ended, :you)
       so_far += gain
 
-      well = session.game().morning.camp.well
+      well = game_of(session).morning.camp.well
       guess = ended.guesses[0].urgency().to_fixed(1)
       expect squeezed(reply)
         == (if typed == "next" { "" } else { expected_report(before, ended) })
@@ -865,10 +777,10 @@ test "a day ends with your gain and the new line, and nothing of the old line or
           + "Your gain is {with_sign(gain)} today, and {with_sign(so_far)} so far.\n"
           + "DAY {finished.size + 1}\n"
           + "The trough holds {well.capacity} litres and refills at {well.flow} a minute.\n"
-          + squeezed(view.line_table(Game.new(session.game().morning)))
+          + squeezed(view.line_table(Game.new(game_of(session).morning)))
           + "Day {finished.size + 1} of 3. Round 1 of 6. "
           + "They guess that your minute is worth {guess}. Your move?\n"
-      expect session.draft == Draft.unpaid(session.game().morning.order)
+      expect session.draft == Draft.unpaid(game_of(session).morning.order)
       check_line(edit session)
     }
 
@@ -923,8 +835,8 @@ test "notes have just what the screen has shown, and reading them changes nothin
   whom: Computer,
 ) {
   herder = Herder.all[whom]
-  var session = season_after(seed, 3, []), listener = Listener { name: "{herder.title}" }
-  Mind { urgency, bluff } = session.game().morning.minds[whom]
+  var session = after_typing(seed, [], days: 3), listener = Listener { name: "{herder.title}" }
+  Mind { urgency, bluff } = game_of(session).morning.minds[whom]
   heading = "{herder.title} claims {urgency + bluff}/min.\nDay Round Change Dates Rate Said\n"
   for typed in whole_season(session, plans) {
     listener.read(session.respond(typed))
@@ -946,19 +858,19 @@ test "no day of a season shows a herder's urgency or gain, and nor do the notes"
   whom: Computer,
 ) {
   morning = Morning.from_seed(seed)
-  lines = whole_season(season_after(seed, 3, []), plans)
+  lines = whole_season(after_typing(seed, [], days: 3), plans)
   for bluff in 1..=4 {
     urgency = Urgency.of(morning.minds[whom].claimed_urgency() - bluff) else continue
     if bluff == morning.minds[whom].bluff { continue }
     var twin = copy morning
     twin.minds[whom] = Mind { urgency, bluff }
 
-    var one = season_after(seed, 3, []), other = Session.new(Season.new(twin, seed, 3))
+    var one = after_typing(seed, [], days: 3), other = started(twin, 3, seed)
     expect view.opening(one.season, seed) == view.opening(other.season, seed)
     for typed in lines {
       (reply, other_reply) = (one.respond(typed), other.respond(typed))
       if not have_same_talk_and_wells(one.season, other.season) { break }
-      expect reply == other_reply and one.game().guesses == other.game().guesses
+      expect reply == other_reply and game_of(one).guesses == game_of(other).guesses
       notes = "notes {Herder.all[whom].name}"
       expect one.respond(notes) == other.respond(notes)
     }
