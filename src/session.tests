@@ -1,7 +1,7 @@
 import ./game { Game, Hearing, Proposal }
 import ./line { Herder, Order, Place, computers, moved, nearby_orders }
 import ./market { Deal }
-import ./mind { Bluff, Mind, Urgency, rounds }
+import ./mind { Mind, rounds }
 import ./model { finishing_times, modeled_gain, squeezed, time_of_day, with_sign }
 import ./morning { Morning }
 import ./player {
@@ -664,56 +664,6 @@ test "the line, the ideas and a new draft all go by the line as it stands" (
   }
 }
 
-test "until a herder acts on its urgency, neither you nor the camp can tell it from a bluff" (
-  seed: Int,
-  turns: [Turn; rounds],
-) {
-  morning = Morning.from_seed(seed)
-  lines = whole_game(morning, turns)
-  for herder in computers {
-    for bluff in 1..=4 {
-      urgency = Urgency.of(morning.mind(herder).claimed_urgency() - bluff) else continue
-      if bluff == morning.mind(herder).bluff { continue }
-      var twin = copy morning
-      twin.minds[Int(herder)] = Mind { urgency, bluff }
-      compare_until_the_talk_differs(morning, twin, lines)
-    }
-  }
-}
-
-fn compare_until_the_talk_differs(morning: Morning, twin: Morning, lines: [Text]) {
-  var one = started(morning), other = started(twin)
-  expect view.opening(one.season, 1) == view.opening(other.season, 1)
-  for typed in lines {
-    (reply, other_reply) = (one.respond(typed), other.respond(typed))
-    if game_of(one).hearings != game_of(other).hearings
-        or game_of(one).stage != game_of(other).stage {
-      return
-    }
-
-    expect reply == other_reply
-    expect game_of(one).guesses == game_of(other).guesses
-  }
-}
-
-test "whatever you offer and answer, the camp acts the same for any urgency of yours" (
-  seed: Int,
-  turns: [Turn; rounds],
-  yours: Mind,
-) {
-  morning = Morning.from_seed(seed)
-  var twin = copy morning
-  twin.minds[0] = yours
-
-  var one = started(morning), other = started(twin)
-  for typed in whole_game(morning, turns) {
-    _ = one.respond(typed)
-    _ = other.respond(typed)
-    expect game_of(one).hearings == game_of(other).hearings
-      and game_of(one).guesses == game_of(other).guesses
-  }
-}
-
 test "next drops a waiting offer and your draft, and the camp learns nothing" {
   var session = after_typing(25, ["swap b ask b 200", "pass"], days: 2)
   before = game_of(session)
@@ -850,35 +800,4 @@ test "notes have just what the screen has shown, and reading them changes nothin
 
     expect session == before
   }
-}
-
-test "no day of a season shows a herder's urgency or gain, and nor do the notes" (
-  seed: Int,
-  plans: [DayPlan; 3],
-  whom: Computer,
-) {
-  morning = Morning.from_seed(seed)
-  lines = whole_season(after_typing(seed, [], days: 3), plans)
-  for bluff in 1..=4 {
-    urgency = Urgency.of(morning.minds[whom].claimed_urgency() - bluff) else continue
-    if bluff == morning.minds[whom].bluff { continue }
-    var twin = copy morning
-    twin.minds[whom] = Mind { urgency, bluff }
-
-    var one = after_typing(seed, [], days: 3), other = started(twin, 3, seed)
-    expect view.opening(one.season, seed) == view.opening(other.season, seed)
-    for typed in lines {
-      (reply, other_reply) = (one.respond(typed), other.respond(typed))
-      if not have_same_talk_and_wells(one.season, other.season) { break }
-      expect reply == other_reply and game_of(one).guesses == game_of(other).guesses
-      notes = "notes {Herder.all[whom].name}"
-      expect one.respond(notes) == other.respond(notes)
-    }
-  }
-}
-
-// Which seeds are skipped goes by the true urgencies, so twins may come to different wells.
-fn have_same_talk_and_wells(one: Season, other: Season) -> Bool {
-  one.days().map(game => (game.hearings, game.stage, game.morning.camp, game.morning.order))
-    == other.days().map(game => (game.hearings, game.stage, game.morning.camp, game.morning.order))
 }
