@@ -6,7 +6,7 @@ import ./market
 import ./season { Season }
 import ./view
 
-pub type Session { pub readonly season: Season, draft: Draft }
+pub type Session { pub readonly season: Season, pub readonly draft: Draft }
 
 pub fn Session.new(season: Season) -> Session {
   Session { season, draft: Draft.unpaid(season.today.market.order) }

@@ -1,14 +1,15 @@
-import ./game { Game, Hearing, Proposal }
-import ./line { Herder, Order, Place, computers, moved, nearby_orders }
+import ./game { Game, Proposal }
+import ./line { Herder }
 import ./market { Deal }
 import ./mind { Mind, rounds }
-import ./model { finishing_times, modeled_gain, squeezed, time_of_day, with_sign }
+import ./model { modeled_gain, squeezed, with_sign }
 import ./morning { Morning }
 import ./player {
-  Computer, DayPlan, Tip, Turn, after_typing, game_of, started, whole_game, whole_season,
+  Computer, DayPlan, Turn, after_typing, game_of, started, whole_game, whole_season,
 }
 import ./results
 import ./samples { blocking_amina, by_name, sample_morning }
+import ./screen { check_line, expected_report }
 
 fn awaiting_answer() -> Session {
   var session = started(blocking_amina)
@@ -214,55 +215,6 @@ test "while an offer waits for your answer, a drafting line is turned away and c
   }
 }
 
-test "a tip that's struck drops your draft, and one that's refused leaves it" {
-  // Amina holds out for 147 dates.
-  (typed, is_struck) = each(("tip 146", false), ("tip 147", true), ("tip 0", false))
-  before = after_typing(7, ["swap b ask b 200"])
-  var session = copy before
-  reply = session.respond(typed)
-  expect reply.contains(view.line_table(game_of(session))) == is_struck
-  expect session.draft
-    == if is_struck { Draft.unpaid(game_of(session).market.order) } else { before.draft }
-}
-
-test "a tip that's turned away is given the first reason that applies, and changes nothing" {
-  // With seed 25, Amina makes you an offer once you pass. With seed 7, you're second in line.
-  (seed, lines, typed, reply) = each<(Int, List<Str>, Str, Str)>(
-    (25, ["pass"], "tip 2501", "Give a whole number of dates that you could pay, as in: tip 30\n"),
-    (25, ["pass"], "tip 501", "Answer the offer first.\nYes, no or counter?\n"),
-    (5, ["tip 0", "pass"], "tip 501", "Answer the offer first.\nYes, no or counter?\n"),
-    (7, ["tip 160"], "tip 501", "You have already tipped today.\n"),
-    (3, ["swap a ask a 9"], "tip 501", "Nobody is ahead of you.\n"),
-    (7, ["swap b ask b 9"], "tip 501", "You don't have that many dates.\n"),
-    (47, [], "tip 501", "You don't have that many dates.\n"),
-  )
-  before = after_typing(seed, lines)
-  var session = copy before
-  expect session.respond(typed) == reply
-  expect session == before
-}
-
-test "a tip that would delay others is turned away, whatever its amount, and changes nothing" {
-  // Passing Daoud would make each of the three behind you a minute or two later.
-  before = after_typing(47, ["swap b ask b 9"])
-  var session = copy before
-  expect session.respond("tip {each(0, 100, 500)}")
-    == "That trade would delay others too. Draft an offer that pays them.\n"
-  expect session == before
-}
-
-test "each idea can be typed as it's shown, and is worth what it says" {
-  var session = started(sample_morning)
-  rows = session.respond("ideas").lines().map(row => "{row}")
-  expect rows.size == 10
-  for row in rows[2..9] {
-    [verb, target, worth, ..] = row.words().list() else panic("a short row")
-    _ = session.respond("{verb} {target}")
-    expect worth.to_int()
-      == 3 * game_of(session).market.minutes_saved(session.draft.deal.order, :you)
-  }
-}
-
 table Phrase  | text: Str {
   swap        | "swap a"
   swap_others | "swap b d"
@@ -431,237 +383,6 @@ test "anyone's dates hold an offer back, but not payments that cancel out" {
   session = after_typing(25, ["pass", "counter", payments])
   expect session.draft.deal.dates == dates
   check_offer_in_one_line(session, each(Shuffle.all), none)
-}
-
-fn expected_offer(morning: Morning, from: Order, proposal: Proposal) -> Text {
-  before = finishing_times(morning.camp, from)
-  after = finishing_times(morning.camp, proposal.deal.order)
-  var text = if proposal.proposer == :you {
-    "You offer"
-  } else {
-    "{proposal.proposer.title} offers"
-  }
-
-  text.add(":\nHerder Done Change Dates\n")
-  for place, herder in proposal.deal.order {
-    i = Int(herder)
-    Mind { urgency, bluff } = morning.minds[i]
-    (delay, dates) = (after[i] - before[i], proposal.deal.dates[i])
-    text.add(
-      "{place + 1} {herder.title} {time_of_day(after[i])} {model.change(before[i], after[i])}"
-    )
-    if dates != 0 { text.add(" {with_sign(dates)}") }
-
-    if herder != :you and delay > 0 {
-      text.add(" claims that the delay costs {(urgency + bluff) * delay}")
-    } else if herder == :you and (delay, dates) != (0, 0) {
-      gain = dates - urgency * delay
-      if gain > 0 { text.add(" you gain {gain} in all") }
-      if gain < 0 { text.add(" you LOSE {-gain} in all") }
-      if gain == 0 { text.add(" you break even") }
-    }
-
-    text.add("\n")
-  }
-
-  text
-}
-
-fn expected_verdict(hearing: Hearing) -> Text {
-  var text = ""
-  for herder in computers.filter(other => other != hearing.proposal.proposer) {
-    answer = hearing.answers[Int(herder)]
-    if answer == :yes { text.add("{herder.title} agrees.\n") }
-    if answer == :nearly {
-      text.add("{herder.title} hesitates, and refuses. It was close.\n")
-    }
-
-    if answer == :no { text.add("{herder.title} refuses flatly.\n") }
-  }
-
-  text + if hearing.is_settled { "The bargain is struck.\n" } else { "No deal.\n" }
-}
-
-// All that should be printed for the move that took the game from `before` to `after`.
-fn expected_report(before: Game, after: Game) -> Text {
-  var text = "", order = before.market.order
-  news = after.hearings[before.hearings.size..]
-  for hearing in news {
-    if before.stage is :your_turn {
-      text += expected_offer(after.morning, order, hearing.proposal)
-    }
-
-    text += expected_verdict(hearing)
-    if hearing.is_settled { order = hearing.proposal.deal.order }
-  }
-
-  if after.stage is :awaiting_answer(proposal) {
-    text += expected_offer(after.morning, order, proposal)
-  } else if news.all(hearing => hearing.proposal.proposer == :you) {
-    text += "The others have nothing to offer this round.\n"
-  }
-
-  if text.contains("struck") and after.stage is not :over {
-    text += squeezed(view.line_table(after))
-  }
-
-  guess = after.guesses[0].urgency().to_fixed(1)
-  text + match after.stage {
-    :your_turn =>
-      "Round {after.round} of 6. They guess that your minute is worth {guess}. Your move?\n"
-    :awaiting_answer(_) => if after.round == 6 { "Yes or no?\n" } else { "Yes, no or counter?\n" }
-    :over => ""
-  }
-}
-
-// Whether moving up from this place would make anyone but the herder ahead finish later.
-fn delays_others(game: Game, place: Place) -> Bool {
-  (camp, order) = (game.market.camp, game.market.order)
-  before = finishing_times(camp, order)
-  after = finishing_times(camp, moved(order, :you, place - 1))
-  order.any(herder => herder != order[place - 1] and after[Int(herder)] > before[Int(herder)])
-}
-
-// Types the tip, and expects what's printed and what becomes of the draft.
-fn check_tip(before: Session, typed: Str) {
-  var session = copy before
-  reply = session.respond(typed)
-  dates = typed.trim_prefix("tip ").to_int() else panic("a tip has an amount")
-  game = game_of(before)
-  place = game.market.order.find(:you) else panic("you're in the line")
-  reason: Text? = if game.stage is not :your_turn {
-    "Answer the offer first.\n{view.prompt(before.season)}"
-  } else if game.has_tipped {
-    "You have already tipped today.\n"
-  } else if place == 0 {
-    "Nobody is ahead of you.\n"
-  } else if dates > game.market.purses[0] {
-    "You don't have that many dates.\n"
-  } else if delays_others(game, place) {
-    "That trade would delay others too. Draft an offer that pays them.\n"
-  } else {
-    none
-  }
-
-  if reason is some(text) {
-    expect reply == text and session == before
-    return
-  }
-
-  [heard] = game_of(session).hearings[game.hearings.size..] else panic("only the tip is heard")
-  expect heard.proposal.deal.order == moved(game.market.order, :you, place - 1)
-  expect heard.proposal.deal.dates[Int(game.market.order[place - 1])] == dates
-  expect game_of(session).round == game.round and game_of(session).stage is :your_turn
-  expect squeezed(reply)
-    == expected_offer(game.morning, game.market.order, heard.proposal)
-      + expected_verdict(heard)
-      + (if heard.is_settled { squeezed(view.line_table(game_of(session))) } else { "" })
-      + view.prompt(session.season)
-  expect session.draft
-    == if heard.is_settled { Draft.unpaid(heard.proposal.deal.order) } else { before.draft }
-}
-
-test "a day's first tip can come at any point, with a draft or without" (
-  seed: Int,
-  turns: [Turn; rounds],
-  dates: Tip,
-) {
-  morning = Morning.from_seed(seed)
-  var session = started(morning), untipped = copy turns
-  for edit turn in untipped { turn.tip = none }
-  for typed in whole_game(morning, untipped) {
-    if typed is "line" | "offer" | "pass" { check_tip(session, "tip {dates}") }
-    _ = session.respond(typed)
-  }
-}
-
-// Few seeds have a tip that would delay others, but many of these mornings do.
-test "at any well, a tip is heard or is given its reason" (morning: Morning, dates: Tip) {
-  check_tip(started(morning), "tip {dates}")
-}
-
-test "each offer and answer is shown once, with the minutes and dates that were at stake" (
-  seed: Int,
-  turns: [Turn; rounds],
-) {
-  morning = Morning.from_seed(seed)
-  var session = started(morning)
-  for typed in whole_game(morning, turns) {
-    before = session
-    reply = session.respond(typed)
-    if typed is "offer" | "pass" | "yes" | "no" | "counter" {
-      var expected = expected_report(game_of(before), game_of(session))
-      if typed == "counter"
-          and game_of(before).round < 6
-          and game_of(before).stage is :awaiting_answer(refused) {
-        expected += squeezed(view.draft(game_of(session), refused.deal))
-      }
-
-      expect squeezed(reply) == expected
-    } else if typed.starts_with("tip ") {
-      check_tip(before, typed)
-    } else {
-      expect game_of(session) == game_of(before)
-    }
-
-    // What you offer is the draft, on the terms that the draft showed.
-    if typed == "offer" {
-      expect game_of(session).hearings[game_of(before).hearings.size].proposal.deal
-        == before.draft.deal
-      expect reply.lines()[2..8] == view.draft(game_of(before), before.draft.deal).lines()[1..7]
-    }
-  }
-}
-
-fn check_line(edit session: Session) {
-  rows = squeezed(session.respond("line"))
-  market = game_of(session).market
-  times = finishing_times(market.camp, market.order)
-  for place, herder in market.order {
-    i = Int(herder)
-    Mind { urgency, bluff } = game_of(session).morning.minds[i]
-    claimed = if herder == :you { "" } else { " {urgency + bluff}/min" }
-    row = rows.lines()[place + 1]
-    expect row.starts_with(
-      "{place + 1} {herder.title} {market.camp.camels[i]}{claimed} {market.purses[i]} "
-    )
-    expect row.contains(" L {time_of_day(times[i])}")
-  }
-}
-
-// Types each idea as it's shown, and expects a draft that does to everyone what the idea said.
-fn check_ideas(edit session: Session) {
-  rows = squeezed(session.respond("ideas")).lines().map(row => "{row}")
-  (camp, order) = (game_of(session).market.camp, game_of(session).market.order)
-  before = finishing_times(camp, order)
-  var drafted = List<Order>()
-  for row in rows[2..rows.size - 1] {
-    words = row.words().list()
-    _ = session.respond(words[..2].join(" "))
-    after = finishing_times(camp, session.draft.deal.order)
-    expect words[2].to_int() == game_of(session).morning.minds[0].urgency * (before[0] - after[0])
-    for i in 0..5 { expect words[3 + i].to_int() == before[i] - after[i] }
-    drafted.push(session.draft.deal.order)
-  }
-
-  expect drafted == nearby_orders(order, :you)
-}
-
-test "the line, the ideas and a new draft all go by the line as it stands" (
-  seed: Int,
-  turns: [Turn; rounds],
-) {
-  morning = Morning.from_seed(seed)
-  var session = started(morning)
-  for typed in whole_game(morning, turns) {
-    if typed == "line" {
-      check_line(edit session)
-    } else if typed == "ideas" and game_of(session).stage is :your_turn {
-      check_ideas(edit session)
-    } else {
-      _ = session.respond(typed)
-    }
-  }
 }
 
 test "next drops a waiting offer and your draft, and the camp learns nothing" {
