@@ -19,7 +19,7 @@ pub data Hearing {
 }
 
 pub type Stage = your_turn | awaiting_answer(Proposal) | over
-pub type Move = offer(Deal) | tip(Amount) | pass | accept | refuse | leave
+pub type Move = offer(Deal) | tip(Amount) | pass | accept | refuse | end_day
 
 // The move doesn't fit the stage that the game is in.
 pub data OutOfTurn {}
@@ -210,8 +210,9 @@ pub fn Game.play(edit self, move: Move) {
   claim move is :offer(_) | :tip(_) | :accept or spares_you(old @market, @market)
   claim if fails or old @stage is :over { identical(self, old self) }
 
-  // Leaving only ends the day, so an offer that's waiting isn't recorded, and teaches nothing.
-  claim if move is :leave {
+  // Ending the day does nothing else, so an offer that's waiting isn't recorded, and teaches
+  // nothing.
+  claim if move is :end_day {
     @stage is :over
       and @market == old @market
       and @hearings == old @hearings
@@ -279,7 +280,7 @@ pub fn Game.play(edit self, move: Move) {
   }
 
   match (copy @stage, move) {
-    (_, :leave) => @stage = :over
+    (_, :end_day) => @stage = :over
     (:your_turn, :offer(deal)) => {
       if @market.flaw(deal) is some(flaw) { fail flaw }
       @hear(Proposal { proposer: :you, deal }, :yes)

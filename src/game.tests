@@ -28,7 +28,7 @@ test "a flawed offer or a move out of turn is rejected" {
   var game = Game.new(sample_morning)
   expect game.play(:offer(sale_to_amina(501))) fails Flaw.cannot_pay(:amina)
   expect game.play(:accept) fails OutOfTurn {}
-  game.play(:leave)
+  game.play(:end_day)
   expect game.play(:pass) fails OutOfTurn {}
 }
 
@@ -67,7 +67,7 @@ test "a tip that can't be made changes nothing" {
   expect second.play(:tip(501)) fails Flaw.cannot_pay(:you)
   expect first == Game.new(sample_morning) and second == behind_amina()
 
-  second.play(:leave)
+  second.play(:end_day)
   expect second.play(:tip(66)) fails OutOfTurn {}
 }
 

@@ -26,13 +26,11 @@ fn play(seed: Int, days: Days) {
   var session = Session.new(Season.new(Morning.from_seed(seed), seed, days)), input = io.stdin()
   io.write_stdout(view.opening(session.season, seed) + view.prompt(session.season))
   while not session.is_over() {
-    reply = if input.read_line() is some(typed) {
-      session.respond(typed.utf8_lossy())
+    if input.read_line() is some(typed) {
+      io.write_stdout(session.respond(typed.utf8_lossy()))
     } else {
-      session.leave()
+      session.quit()
     }
-
-    io.write_stdout(reply)
   }
 
   io.write_stdout(results.report(session.season))

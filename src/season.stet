@@ -71,7 +71,7 @@ pub fn Season.play(edit self, move: Move) { @today.play(move) }
 pub fn Season.stop(edit self) {
   claim @is_over()
 
-  @today.play(:leave)
+  @today.play(:end_day)
   @is_stopped = true
 }
 

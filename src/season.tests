@@ -16,7 +16,7 @@ type Choice = accept | refuse | end_day
 
 fn Season.choose(edit self, choice: Choice) {
   @play(match (choice, @today.stage) {
-    (:end_day, _) => :leave
+    (:end_day, _) => :end_day
     (_, :your_turn) => :pass
     (:accept, _) => :accept
     (:refuse, _) => :refuse
@@ -45,7 +45,7 @@ test "each day's seed is the next one up from the last that was used" {
   var season = from_seed(28, 3)
   minds = season.today.morning.minds
   for seed in [30, 31] {
-    season.play(:leave)
+    season.play(:end_day)
     season.begin_next_day()
     expect season.today.morning == Morning { ..Morning.from_seed(seed), minds }
   }
@@ -60,7 +60,7 @@ test "a season is over after its last day, or once it's stopped" {
     stopped.stop()
     expect stopped.is_over() and stopped.days().size == day
 
-    season.play(:leave)
+    season.play(:end_day)
     expect season.play(:pass) fails OutOfTurn {}
     expect season.is_over() == (day == length)
     if season.is_between_days() { season.begin_next_day() }

@@ -66,10 +66,8 @@ fn Session.begin_next_day(edit self) -> Text {
   "\n{evening}\n{view.start_of_day(@season)}\n{view.prompt(@season)}"
 }
 
-pub fn Session.leave(edit self) -> Text {
-  @season.stop()
-  ""
-}
+// Ends the whole season.
+pub fn Session.quit(edit self) { @season.stop() }
 
 // Changes the draft, and then shows it or offers it.
 fn Session.redraft(edit self, edits: [Edit], then_offer: Bool) -> Text {
@@ -135,8 +133,11 @@ fn Session.obey(edit self, word: Word) -> Text {
     :help => view.help
     :ideas => view.ideas(@season.today)
     :line => view.line_table(@season.today)
-    :next => @play(:leave)
-    :quit => @leave()
+    :next => @play(:end_day)
+    :quit => {
+      @quit()
+      ""
+    }
     :pass => @play(:pass)
     :yes => @play(:accept)
     :no => @play(:refuse)
@@ -217,7 +218,7 @@ fn Session.play(edit self, move: Move) -> Text {
   has_computer_spoken = today.hearings[heard..].any(hearing => hearing.proposal.proposer != :you)
   if today.stage is :awaiting_answer(proposal) {
     report.add("\n" + view.proposal(today, today.market.order, proposal))
-  } else if move is not :leave | :tip(_) and not has_computer_spoken {
+  } else if move is not :end_day | :tip(_) and not has_computer_spoken {
     report.add("\nThe others have nothing to offer this round.\n")
   }
 

@@ -78,7 +78,7 @@ test "whatever is typed, only offer, yes or a tip can delay you or cost you date
     }
   }
 
-  _ = session.leave()
+  session.quit()
   expect results.report(session.season).contains("You leave")
 }
 
