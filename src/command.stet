@@ -19,18 +19,18 @@ pub type Command =
   | notes(Herder)
   | blank
 
-pub table Mistake | message: Str {
-  unknown         | "I don't know that command. Type help to see them all."
-  not_alone       | "Type that word on a line by itself."
-  after_offer     | "Put offer at the end of the line."
-  no_herder       | "Name a herder: me, amina, bashir, chadia or daoud (or a, b, c, d)."
-  no_place        | "Give a place from 1 to 5, as in: move me 1"
-  no_amount       | "Give a whole number of dates that the camp could pay, as in: pay amina 20"
-  not_everyone    | "Name each of the five herders once, as in: order c me a d b"
-  self_payment    | "Name the other herder. Your own share is whatever balances the rest."
-  whose_notes     | "Name one of the other herders, as in: notes amina"
-  no_tip_amount   | "Give a whole number of dates that you could pay, as in: tip 30"
-}
+// Why a line isn't understood.
+pub type Mistake =
+  | unknown
+  | not_alone
+  | after_offer
+  | no_herder
+  | no_place
+  | no_amount
+  | not_everyone
+  | self_payment
+  | whose_notes
+  | no_tip_amount
 
 pub fn parse(text: Str) -> Command {
   lower = commas_to_spaces(text.lower_ascii())

@@ -1,3 +1,5 @@
+import ./view
+
 fn drafting(take change: Edit) -> Command { :draft([change], then_offer: false) }
 
 expect parse("  ") == :blank
@@ -61,7 +63,7 @@ test "a tip takes the amounts that pay does" {
 
 // What a line is taken to mean, or what's said to be wrong with it.
 fn reading(typed: Str) -> Text {
-  parsed = parse(typed) catch mistake { return mistake.message }
+  parsed = parse(typed) catch mistake { return view.mistake(mistake) }
   "{parsed}"
 }
 

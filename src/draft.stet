@@ -10,10 +10,7 @@ pub type Draft { pub readonly deal: Deal, among_others: [Int; 5] }
   claim @among_others[Int(Herder.you)] == 0 and @among_others.sum() == 0
 
 // Why a line of edits can't be made.
-pub table Snag   | message: Str {
-  too_many_dates | "There aren't that many dates in the whole camp."
-  nothing_to_buy | "Change the line first, with swap, move or order. Then pay or ask."
-}
+pub type Snag = too_many_dates | nothing_to_buy
 
 // What a herder receives from you. It's negative if they pay you.
 spec fn Draft.from_you(self, herder: Herder) -> Int {

@@ -21,15 +21,11 @@ pub data Hearing {
 pub type Stage = your_turn | awaiting_answer(Proposal) | over
 pub type Move = offer(Deal) | tip(Amount) | pass | accept | refuse | end_day
 
-// The move doesn't fit the stage that the game is in.
-pub data OutOfTurn {}
+// Why a move can't be made. It's out of turn if it doesn't fit the stage that the game is in.
+pub type Rejection = out_of_turn | flawed(Flaw) | no_tip(NoTip)
 
 // Why you can't tip, however many dates you offer.
-pub table NoTip  | message: Str {
-  already_tipped | "You have already tipped today."
-  nobody_ahead   | "Nobody is ahead of you."
-  delays_others  | "That trade would delay others too. Draft an offer that pays them."
-}
+pub type NoTip = already_tipped | nobody_ahead | delays_others
 
 pub type Game {
   pub readonly morning: Morning,
@@ -282,7 +278,7 @@ pub fn Game.play(edit self, move: Move) {
   match (copy @stage, move) {
     (_, :end_day) => @stage = :over
     (:your_turn, :offer(deal)) => {
-      if @market.flaw(deal) is some(flaw) { fail flaw }
+      if @market.flaw(deal) is some(flaw) { fail Rejection.flawed(flaw) }
       @hear(Proposal { proposer: :you, deal }, :yes)
       @give_floor_to_computers()
     }
@@ -293,7 +289,7 @@ pub fn Game.play(edit self, move: Move) {
       @hear(proposal, if move is :accept { :yes } else { :no })
       @end_round()
     }
-    else => fail OutOfTurn {}
+    else => fail Rejection.out_of_turn
   }
 }
 
@@ -321,19 +317,19 @@ fn Game.tip(edit self, dates: Amount) {
         and @market.purse(herder) == (old @market).purse(herder))
   }
 
-  if @has_tipped { fail NoTip.already_tipped }
+  if @has_tipped { fail Rejection.no_tip(:already_tipped) }
   place = place_of(@market.order, :you)
-  if place == 0 { fail NoTip.nobody_ahead }
+  if place == 0 { fail Rejection.no_tip(:nobody_ahead) }
 
   ahead = @market.order[place - 1]
   var deal = Deal.unpaid(swapped(@market.order, :you, ahead))
   deal.dates[Int(ahead)] = dates
   deal.dates[Int(Herder.you)] = -dates
-  if @market.flaw(deal) is some(flaw) { fail flaw }
+  if @market.flaw(deal) is some(flaw) { fail Rejection.flawed(flaw) }
 
   // A full trough spills, so the trade can delay those behind you too, and a tip doesn't pay them.
   if Herder.all.any(herder => herder != ahead and @market.minutes_saved(deal.order, herder) < 0) {
-    fail NoTip.delays_others
+    fail Rejection.no_tip(:delays_others)
   }
 
   @hear(Proposal { proposer: :you, deal }, :yes)

@@ -26,10 +26,10 @@ test "an offer that would leave a computer herder worse off is refused" {
 
 test "a flawed offer or a move out of turn is rejected" {
   var game = Game.new(sample_morning)
-  expect game.play(:offer(sale_to_amina(501))) fails Flaw.cannot_pay(:amina)
-  expect game.play(:accept) fails OutOfTurn {}
+  expect game.play(:offer(sale_to_amina(501))) fails Rejection.flawed(:cannot_pay(:amina))
+  expect game.play(:accept) fails Rejection.out_of_turn
   game.play(:end_day)
-  expect game.play(:pass) fails OutOfTurn {}
+  expect game.play(:pass) fails Rejection.out_of_turn
 }
 
 // Amina is ahead of you, and would be 20 minutes later behind you. She holds out for 66 dates.
@@ -52,7 +52,10 @@ test "there's one tip a day, whether it's struck or refused" {
   var game = behind_amina()
   game.play(:tip(each(0, 66)))
   while game.stage is not :over {
-    if game.stage is :your_turn { expect game.play(:tip(501)) fails NoTip.already_tipped }
+    if game.stage is :your_turn {
+      expect game.play(:tip(501)) fails Rejection.no_tip(:already_tipped)
+    }
+
     game.play(if game.stage is :your_turn { :pass } else { :refuse })
   }
 
@@ -63,12 +66,12 @@ test "there's one tip a day, whether it's struck or refused" {
 
 test "a tip that can't be made changes nothing" {
   var first = Game.new(sample_morning), second = behind_amina()
-  expect first.play(:tip(501)) fails NoTip.nobody_ahead
-  expect second.play(:tip(501)) fails Flaw.cannot_pay(:you)
+  expect first.play(:tip(501)) fails Rejection.no_tip(:nobody_ahead)
+  expect second.play(:tip(501)) fails Rejection.flawed(:cannot_pay(:you))
   expect first == Game.new(sample_morning) and second == behind_amina()
 
   second.play(:end_day)
-  expect second.play(:tip(66)) fails OutOfTurn {}
+  expect second.play(:tip(66)) fails Rejection.out_of_turn
 }
 
 // Passes every turn, and gives the same answer to every offer.

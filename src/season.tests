@@ -1,5 +1,5 @@
 import ./draft { Draft }
-import ./game { OutOfTurn }
+import ./game { Rejection }
 import ./market { Market }
 import ./model { modeled_gain, squeezed, with_sign }
 import ./player { DayPlan, after_typing, game_of, whole_season }
@@ -61,7 +61,7 @@ test "a season is over after its last day, or once it's stopped" {
     expect stopped.is_over() and stopped.days().size == day
 
     season.play(:end_day)
-    expect season.play(:pass) fails OutOfTurn {}
+    expect season.play(:pass) fails Rejection.out_of_turn
     expect season.is_over() == (day == length)
     if season.is_between_days() { season.begin_next_day() }
   }

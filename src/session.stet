@@ -44,7 +44,7 @@ pub fn Session.respond(edit self, typed: Str) -> Text {
       }
   }
 
-  parsed = command.parse(typed) catch mistake { return "{mistake.message}\n" }
+  parsed = command.parse(typed) catch mistake { return view.mistake(mistake) }
   reply = match parsed {
     :blank => view.prompt(@season)
     :notes(herder) => return view.notes(@season, herder)
@@ -108,9 +108,9 @@ fn Session.redraft(edit self, edits: [Edit], then_offer: Bool) -> Text {
       and heard.proposal == Proposal { proposer: :you, deal: meant.deal }
   }
 
-  if @season.today.stage is not :your_turn { return @out_of_turn() }
+  if @season.today.stage is not :your_turn { return view.out_of_turn(@season) }
   drops_payments = @draft.is_left_unpaid_by(edits)
-  edited = @draft.edited(edits, @season.today.market.order) catch snag { return "{snag.message}\n" }
+  edited = @draft.edited(edits, @season.today.market.order) catch snag { return view.snag(snag) }
   if then_offer and edited.deal.order == @season.today.market.order {
     return view.flaw(:same_order)
   }
@@ -142,7 +142,7 @@ fn Session.obey(edit self, word: Word) -> Text {
     :yes => @play(:accept)
     :no => @play(:refuse)
     :counter => {
-      :awaiting_answer(proposal) = @season.today.stage else return @out_of_turn()
+      :awaiting_answer(proposal) = @season.today.stage else return view.out_of_turn(@season)
       @draft = Draft.countering(proposal)
       report = @play(:refuse)
       if @season.today.stage is :over {
@@ -152,16 +152,6 @@ fn Session.obey(edit self, word: Word) -> Text {
       }
     }
   }
-}
-
-fn Session.out_of_turn(self) -> Text {
-  reason = if @season.today.stage is :your_turn {
-    "Nobody is waiting for your answer."
-  } else {
-    "Answer the offer first."
-  }
-
-  "{reason}\n{view.prompt(@season)}"
 }
 
 // Makes the move, and reports all that follows from it.
@@ -196,13 +186,7 @@ fn Session.play(edit self, move: Move) -> Text {
   }
 
   heard = @season.today.hearings.size
-  @season.play(move) catch e {
-    return match e {
-      market.Flaw(flaw) => view.flaw(flaw)
-      game.NoTip(reason) => "{reason.message}\n"
-      game.OutOfTurn(_) => @out_of_turn()
-    }
-  }
+  @season.play(move) catch reason { return view.rejection(@season, reason) }
 
   today = @season.today
   var report = ""

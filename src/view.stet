@@ -1,8 +1,10 @@
 // What the player sees during the bargaining. None of it shows a computer herder's true urgency.
+part rejections
+
 import unicode
 import ./game { Game, Hearing, Proposal }
 import ./line { Camp, Herder, Order, computers, moved, nearby_orders, place_of }
-import ./market { Deal, Flaw }
+import ./market { Deal }
 import ./mind { Terms, max_bluff, rounds }
 import ./notes { notes_on, rate_in_tenths }
 import ./season { Season }
@@ -224,15 +226,6 @@ pub fn draft(game: Game, deal: Deal) -> Text {
 
 pub fn held_back(game: Game, deal: Deal) -> Text {
   "That line drops your draft's payments, so it wasn't offered.\n{draft(game, deal)}"
-}
-
-pub fn flaw(found: Flaw) -> Text {
-  match found {
-    :same_order => "An offer has to change the line. Use swap, move or order.\n"
-    :unbalanced => "The dates paid don't equal the dates received.\n"
-    :cannot_pay(:you) => "You don't have that many dates.\n"
-    :cannot_pay(herder) => "{herder.title} doesn't have that many dates.\n"
-  }
 }
 
 pub fn proposal(game: Game, from: Order, made: Proposal) -> Text {
