@@ -18,6 +18,9 @@ pub data Hearing {
   is_settled: Bool,
 }
 
+// Comparing orders wouldn't tell you this, since a second bargain can put the line back as it was.
+pub fn has_bargain(hearings: [Hearing]) -> Bool { hearings.any(hearing => hearing.is_settled) }
+
 pub type Stage = your_turn | awaiting_answer(Proposal) | over
 pub type Move = offer(Deal) | tip(Amount) | pass | accept | refuse | end_day
 

@@ -1,7 +1,7 @@
 // Turns each line that the player types into moves, and returns what to print.
 import ./command { Command, Edit, Word }
 import ./draft { Draft, names_no_payment }
-import ./game { Move, Proposal, spares_you }
+import ./game { Move, Proposal, has_bargain, spares_you }
 import ./market
 import ./season { Season }
 import ./view
@@ -187,31 +187,9 @@ fn Session.play(edit self, move: Move) -> Text {
 
   heard = @season.today.hearings.size
   @season.play(move) catch reason { return view.rejection(@season, reason) }
+  news = @season.today.hearings[heard..]
 
-  today = @season.today
-  var report = ""
-  for hearing in today.hearings[heard..] {
-    // A proposal that the player has just answered is already on the screen.
-    if move is not :accept | :refuse {
-      report.add("\n" + view.proposal(today, hearing.order_before, hearing.proposal))
-    }
-
-    report.add(view.verdict(hearing))
-  }
-
-  has_computer_spoken = today.hearings[heard..].any(hearing => hearing.proposal.proposer != :you)
-  if today.stage is :awaiting_answer(proposal) {
-    report.add("\n" + view.proposal(today, today.market.order, proposal))
-  } else if move is not :end_day | :tip(_) and not has_computer_spoken {
-    report.add("\nThe others have nothing to offer this round.\n")
-  }
-
-  // Comparing orders wouldn't do, since a second bargain can put the line back as it was.
-  if today.hearings[heard..].any(hearing => hearing.is_settled) {
-    // The draft's payments were meant for the old line.
-    @draft = Draft.unpaid(today.market.order)
-    if today.stage is not :over { report.add("\n" + view.line_table(today)) }
-  }
-
-  if today.stage is :over { report } else { report + "\n" + view.prompt(@season) }
+  // After a bargain, the draft's payments were meant for a line that's gone.
+  if has_bargain(news) { @draft = Draft.unpaid(@season.today.market.order) }
+  view.outcome(@season, move, news)
 }

@@ -2,7 +2,7 @@
 part rejections
 
 import unicode
-import ./game { Game, Hearing, Proposal }
+import ./game { Game, Hearing, Move, Proposal, has_bargain }
 import ./line { Camp, Herder, Order, computers, moved, nearby_orders, place_of }
 import ./market { Deal }
 import ./mind { Terms, max_bluff, rounds }
@@ -233,7 +233,7 @@ pub fn proposal(game: Game, from: Order, made: Proposal) -> Text {
   "{heading}:\n{deal_table(game, from, made.deal)}"
 }
 
-pub fn verdict(hearing: Hearing) -> Text {
+fn verdict(hearing: Hearing) -> Text {
   var text = ""
   for herder in computers {
     if herder == hearing.proposal.proposer { continue }
@@ -247,6 +247,41 @@ pub fn verdict(hearing: Hearing) -> Text {
   }
 
   text + if hearing.is_settled { "The bargain is struck.\n" } else { "No deal.\n" }
+}
+
+// All that followed from your move. `news` is what the move added to the day's record.
+pub fn outcome(season: Season, move: Move, news: [Hearing]) -> Text {
+  game = season.today
+  talk = match move {
+    :offer(_) | :pass => offers_and_verdicts(game, news) + waiting_offer_or_silence(game, news)
+    :tip(_) => offers_and_verdicts(game, news)
+    :accept | :refuse => news.map(verdict).join("")  // The offer is already on the screen.
+    :end_day => ""
+  }
+
+  if game.stage is :over { return talk }
+  new_line = if has_bargain(news) { "\n" + line_table(game) } else { "" }
+  "{talk}{new_line}\n{prompt(season)}"
+}
+
+fn offers_and_verdicts(game: Game, news: [Hearing]) -> Text {
+  var text = ""
+  for hearing in news {
+    text.add("\n{proposal(game, hearing.order_before, hearing.proposal)}{verdict(hearing)}")
+  }
+
+  text
+}
+
+// What became of the computer herders' turn, unless `news` already shows it.
+fn waiting_offer_or_silence(game: Game, news: [Hearing]) -> Text {
+  if game.stage is :awaiting_answer(waiting) {
+    "\n" + proposal(game, game.market.order, waiting)
+  } else if news.all(hearing => hearing.proposal.proposer == :you) {
+    "\nThe others have nothing to offer this round.\n"
+  } else {
+    ""
+  }
 }
 
 pub fn notes(season: Season, herder: Herder) -> Text {
