@@ -1,8 +1,8 @@
 // The offer that the player is putting together.
 import ./command { Edit }
-import ./game { Proposal }
 import ./line { Herder, Order, computers, moved, swapped }
 import ./market { Deal }
+import ./record { Proposal }
 
 // A deal only has each herder's total. `among_others` is the part of it that isn't to or from you,
 // which a counter inherits and your payments leave alone.

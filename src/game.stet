@@ -5,21 +5,8 @@ import ./line { Herder, Order, computers, place_of, swapped }
 import ./market { Amount, Deal, Flaw, Market, starting_purse }
 import ./mind { Answer, Round, rounds }
 import ./morning { Morning }
+import ./record { Hearing, Proposal, beats_your_refusals, net_dates, order_after }
 import ./search { Searcher }
-
-pub data Proposal { proposer: Herder, deal: Deal }
-
-// A proposal and what came of it. `answers` is by herder, and is none for those who weren't asked.
-pub data Hearing {
-  round: Round,
-  proposal: Proposal,
-  order_before: Order,
-  answers: [Answer?; 5],
-  is_settled: Bool,
-}
-
-// Comparing orders wouldn't tell you this, since a second bargain can put the line back as it was.
-pub fn has_bargain(hearings: [Hearing]) -> Bool { hearings.any(hearing => hearing.is_settled) }
 
 pub type Stage = your_turn | awaiting_answer(Proposal) | over
 pub type Move = offer(Deal) | tip(Amount) | pass | accept | refuse | end_day
@@ -68,31 +55,6 @@ pub type Game {
   claim every method {
     every i, past in old @hearings { @hearings.get(i) == past }
   }
-
-// The deal has more dates for you than each offer of its line that you refused while the line stood
-// in the order `standing`.
-spec fn beats_your_refusals(deal: Deal, standing: Order, hearings: [Hearing]) -> Bool {
-  every past in hearings {
-    if past.answers[Int(Herder.you)] == :no
-        and past.order_before == standing
-        and past.proposal.deal.order == deal.order {
-      deal.dates[Int(Herder.you)] > past.proposal.deal.dates[Int(Herder.you)]
-    }
-  }
-}
-
-spec fn net_dates(hearings: [Hearing], herder: Herder) -> Int {
-  hearings.sum(hearing => if hearing.is_settled {
-    hearing.proposal.deal.dates[Int(herder)]
-  } else {
-    0
-  })
-}
-
-spec fn order_after(original: Order, hearings: [Hearing]) -> Order {
-  latest = hearings.last() else return original
-  if latest.is_settled { latest.proposal.deal.order } else { latest.order_before }
-}
 
 spec fn Game.fortune(self, herder: Herder) -> Int {
   @market.purse(herder) - @morning.minds[Int(herder)].urgency * @market.finish(herder)

@@ -44,6 +44,7 @@ test "a tip is put to the herder ahead, and it's still your turn whatever they a
   expect game.hearings.size == 1 and game.round == 1 and game.stage is :your_turn
   expect game.hearings[0].proposal
     == Proposal { proposer: :you, deal: Deal { order: by_name, dates: [-dates, dates, 0, 0, 0] } }
+
   expect game.hearings[0].answers == [some(:yes), some(answer), none, none, none]
   expect (game.market.order == by_name) == (answer is :yes)
 }
@@ -253,6 +254,7 @@ fn Referee.hear(edit self, round: Round, proposal: Proposal, yours: Answer) -> B
   }
 
   @hearings.push(Hearing { round, proposal, order_before: @market.order, answers, is_settled })
+
   if is_settled {
     expect @market.settle(proposal.deal, [true; 5])
   } else {

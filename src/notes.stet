@@ -1,7 +1,8 @@
 // What each herder has said aloud this season. Notes are read from the hearings, and aren't kept.
-import ./game { Game, Hearing }
+import ./game { Game }
 import ./line { Camp, Herder }
 import ./mind { Round, Terms }
+import ./record { Hearing }
 import ./season { Season }
 
 pub type Said = offered | agreed | close | refused

@@ -1,7 +1,8 @@
 // The reckoning after the bargaining. This is the only place where true urgencies are shown.
-import ./game { Game, Hearing }
+import ./game { Game }
 import ./line { Herder, Order, all_orders }
 import ./morning { Morning }
+import ./record { Hearing }
 import ./season { Season }
 import ./tales
 import ./view { clock, columns, signed, time_change }

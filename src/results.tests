@@ -1,6 +1,7 @@
 import ./line { swapped }
 import ./market { Deal }
 import ./model { change, finishing_times, squeezed, time_of_day, with_sign }
+import ./record { Proposal }
 import ./samples { by_name, sample_morning }
 
 // You trade places with Bashir for this many dates, and stop once the others have had their turn.
@@ -55,7 +56,7 @@ test "a later bargain shows its own gain, and the running total against the orig
   deal = Deal { order: swapped(before, :you, :amina), dates: [-70, 70, 0, 0, 0] }
   bargain = Hearing {
     round: 2,
-    proposal: game.Proposal { proposer: :you, deal },
+    proposal: Proposal { proposer: :you, deal },
     order_before: before,
     answers: [some(:yes), some(:yes), none, none, none],
     is_settled: true,

@@ -1,10 +1,11 @@
 // What's printed for a move, the line and the ideas, against text that's worked out afresh.
-import ./game { Game, Hearing, Proposal }
+import ./game { Game }
 import ./line { Order, computers, nearby_orders }
 import ./mind { Mind, rounds }
 import ./model { change, finishing_times, squeezed, time_of_day, with_sign }
 import ./morning { Morning }
 import ./player { Turn, game_of, started, whole_game }
+import ./record { Hearing, Proposal }
 import ./samples { sample_morning }
 import ./session { Session }
 import ./view

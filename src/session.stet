@@ -1,8 +1,9 @@
 // Turns each line that the player types into moves, and returns what to print.
 import ./command { Command, Edit, Word }
 import ./draft { Draft, names_no_payment }
-import ./game { Move, Proposal, has_bargain, spares_you }
+import ./game { Move, spares_you }
 import ./market
+import ./record { Proposal, has_bargain }
 import ./season { Season }
 import ./view
 

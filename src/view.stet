@@ -2,11 +2,12 @@
 part rejections
 
 import unicode
-import ./game { Game, Hearing, Move, Proposal, has_bargain }
+import ./game { Game, Move }
 import ./line { Camp, Herder, Order, computers, moved, nearby_orders, place_of }
 import ./market { Deal }
 import ./mind { Terms, max_bluff, rounds }
 import ./notes { notes_on, rate_in_tenths }
+import ./record { Hearing, Proposal, has_bargain }
 import ./season { Season }
 import ./tales
 import ./well { Turn }
