@@ -1,7 +1,9 @@
 // One day's rounds of bargaining. In each, you may make one offer, and then one computer herder
 // may. Once a day you may also tip the herder ahead of you, which uses no turn.
+part tip
+
 import ./guess { Guess }
-import ./line { Herder, Order, computers, place_of, swapped }
+import ./line { Herder, computers }
 import ./market { Amount, Deal, Flaw, Market, starting_purse }
 import ./mind { Answer, Round, rounds }
 import ./morning { Morning }
@@ -13,9 +15,6 @@ pub type Move = offer(Deal) | tip(Amount) | pass | accept | refuse | end_day
 
 // Why a move can't be made. It's out of turn if it doesn't fit the stage that the game is in.
 pub type Rejection = out_of_turn | flawed(Flaw) | no_tip(NoTip)
-
-// Why you can't tip, however many dates you offer.
-pub type NoTip = already_tipped | nobody_ahead | delays_others
 
 pub type Game {
   pub readonly morning: Morning,
@@ -101,43 +100,6 @@ spec fn Game.wins_over(self, deal: Deal) -> Bool {
   }
 }
 
-// It's your turn, you haven't tipped today, someone is ahead of you, you have the dates, and
-// trading places would make nobody else later.
-pub spec fn Game.allows_tip(self, dates: Int) -> Bool {
-  @stage is :your_turn
-    and not @has_tipped
-    and @market.order[0] != :you
-    and dates <= @market.purse(:you)
-    and every ahead in computers {
-      if is_just_ahead(@market.order, ahead) {
-        delays_only(ahead, @market, swapped(@market.order, :you, ahead))
-      }
-    }
-}
-
-spec fn delays_only(herder: Herder, market: Market, order: Order) -> Bool {
-  every other: Herder {
-    other == herder or market.camp.finish(order, other) <= market.finish(other)
-  }
-}
-
-spec fn is_just_ahead(order: Order, herder: Herder) -> Bool {
-  any place in 1..5 { order[place] == :you and order[place - 1] == herder }
-}
-
-// You and the herder just ahead trade places, you pay them the dates, and that's all.
-spec fn is_tip(deal: Deal, order: Order, dates: Int) -> Bool {
-  every place, herder in order {
-    if herder == :you {
-      place > 0 and deal.order[place] == order[place - 1] and deal.dates[Int(herder)] == -dates
-    } else if is_just_ahead(order, herder) {
-      deal.order[place] == :you and deal.dates[Int(herder)] == dates
-    } else {
-      deal.order[place] == herder and deal.dates[Int(herder)] == 0
-    }
-  }
-}
-
 pub fn Game.new(morning: Morning) -> Game {
   // The camp starts out knowing each computer herder's claim, and nothing about you.
   claim identical(result.guesses[Int(Herder.you)], Guess.of_stranger())
@@ -194,32 +156,6 @@ pub fn Game.play(edit self, move: Move) {
       and heard.is_settled == (old self).wins_over(deal)
   }
 
-  // A tip never uses your turn or ends a round. It's heard once a day, and no other move uses it up
-  // or brings it back.
-  claim if move is :tip(dates) {
-    @round == old @round and @stage == old @stage and succeeds == (old self).allows_tip(dates)
-  }
-
-  claim @has_tipped == (old @has_tipped or (succeeds and move is :tip(_)))
-
-  // It's recorded as an offer of yours, and no other offer follows it.
-  claim if succeeds and move is :tip(_) {
-    @hearings.last() is some(heard)
-      and @hearings == old @hearings + [heard]
-      and heard.proposal.proposer == :you
-  }
-
-  // Only the herder just ahead is asked about it, and it's never lost unless that herder refuses.
-  claim if succeeds and move is :tip(_) and @hearings.last() is some(heard) {
-    every herder in computers {
-      if is_just_ahead(old @market.order, herder) {
-        heard.is_settled == (heard.answers[Int(herder)] is none | some(:yes))
-      } else {
-        heard.answers[Int(herder)] is none
-      }
-    }
-  }
-
   // You're only asked when your answer decides the matter.
   claim if succeeds and @stage is :awaiting_answer(proposal) { @hangs_on_you(proposal) }
 
@@ -240,6 +176,13 @@ pub fn Game.play(edit self, move: Move) {
       and heard.answers[Int(Herder.you)] == :no
   }
 
+  claim if move is :tip(dates) {
+    succeeds == (old self).allows_tip(dates) and if succeeds { @follows_tip(old self, dates) }
+  }
+
+  // No other move uses the day's tip up, or brings it back.
+  claim @has_tipped == (old @has_tipped or (succeeds and move is :tip(_)))
+
   match (copy @stage, move) {
     (_, :end_day) => @stage = :over
     (:your_turn, :offer(deal)) => {
@@ -256,49 +199,6 @@ pub fn Game.play(edit self, move: Move) {
     }
     else => fail Rejection.out_of_turn
   }
-}
-
-// Offers the herder just ahead of you these dates to trade places.
-fn Game.tip(edit self, dates: Amount) {
-  proved require @stage is :your_turn
-  claim succeeds == (old self).allows_tip(dates)
-
-  // It's that trade and no other, and is struck exactly if those who may refuse it say yes.
-  claim if succeeds {
-    @hearings.last() is some(heard)
-      and is_tip(heard.proposal.deal, old @market.order, dates)
-      and heard.is_settled == (old self).wins_over(heard.proposal.deal)
-      and if heard.is_settled {
-        carries_out(heard.proposal.deal, old @market, @market)
-      } else {
-        @market == old @market
-      }
-  }
-
-  // A tip never delays or costs a herder who isn't part of it.
-  claim every herder in computers {
-    is_just_ahead(old @market.order, herder)
-      or (@market.finish(herder) <= (old @market).finish(herder)
-        and @market.purse(herder) == (old @market).purse(herder))
-  }
-
-  if @has_tipped { fail Rejection.no_tip(:already_tipped) }
-  place = place_of(@market.order, :you)
-  if place == 0 { fail Rejection.no_tip(:nobody_ahead) }
-
-  ahead = @market.order[place - 1]
-  var deal = Deal.unpaid(swapped(@market.order, :you, ahead))
-  deal.dates[Int(ahead)] = dates
-  deal.dates[Int(Herder.you)] = -dates
-  if @market.flaw(deal) is some(flaw) { fail Rejection.flawed(flaw) }
-
-  // A full trough spills, so the trade can delay those behind you too, and a tip doesn't pay them.
-  if Herder.all.any(herder => herder != ahead and @market.minutes_saved(deal.order, herder) < 0) {
-    fail Rejection.no_tip(:delays_others)
-  }
-
-  @hear(Proposal { proposer: :you, deal }, :yes)
-  @has_tipped = true
 }
 
 fn Game.give_floor_to_computers(edit self) {

@@ -32,49 +32,6 @@ test "a flawed offer or a move out of turn is rejected" {
   expect game.play(:pass) fails Rejection.out_of_turn
 }
 
-// Amina is ahead of you, and would be 20 minutes later behind you. She holds out for 66 dates.
-fn behind_amina() -> Game {
-  Game.new(Morning { ..sample_morning, order: swapped(by_name, :you, :amina) })
-}
-
-test "a tip is put to the herder ahead, and it's still your turn whatever they answer" {
-  (dates, answer) = each((66, Answer.yes), (65, Answer.nearly), (0, Answer.no))
-  var game = behind_amina()
-  game.play(:tip(dates))
-  expect game.hearings.size == 1 and game.round == 1 and game.stage is :your_turn
-  expect game.hearings[0].proposal
-    == Proposal { proposer: :you, deal: Deal { order: by_name, dates: [-dates, dates, 0, 0, 0] } }
-
-  expect game.hearings[0].answers == [some(:yes), some(answer), none, none, none]
-  expect (game.market.order == by_name) == (answer is :yes)
-}
-
-test "there's one tip a day, whether it's struck or refused" {
-  var game = behind_amina()
-  game.play(:tip(each(0, 66)))
-  while game.stage is not :over {
-    if game.stage is :your_turn {
-      expect game.play(:tip(501)) fails Rejection.no_tip(:already_tipped)
-    }
-
-    game.play(if game.stage is :your_turn { :pass } else { :refuse })
-  }
-
-  var tomorrow = game.followed_by(game.morning)
-  tomorrow.play(:tip(500))
-  expect tomorrow.market.purse(:you) == 0
-}
-
-test "a tip that can't be made changes nothing" {
-  var first = Game.new(sample_morning), second = behind_amina()
-  expect first.play(:tip(501)) fails Rejection.no_tip(:nobody_ahead)
-  expect second.play(:tip(501)) fails Rejection.flawed(:cannot_pay(:you))
-  expect first == Game.new(sample_morning) and second == behind_amina()
-
-  second.play(:end_day)
-  expect second.play(:tip(66)) fails Rejection.out_of_turn
-}
-
 // Passes every turn, and gives the same answer to every offer.
 fn played_out(morning: Morning, answer: Move) -> Game {
   var game = Game.new(morning)

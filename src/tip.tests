@@ -1,14 +1,55 @@
-// Tips, as they're typed and answered.
+// Tips, as moves of the game and as they're typed. The referee in game.tests judges them too.
 import ./draft { Draft }
-import ./game { Game }
 import ./line { Place, moved }
-import ./mind { rounds }
 import ./model { finishing_times, squeezed }
-import ./morning { Morning }
 import ./player { Tip, Turn, after_typing, game_of, started, whole_game }
+import ./samples { by_name, sample_morning }
 import ./screen { expected_offer, expected_verdict }
 import ./session { Session }
 import ./view
+
+// Amina is ahead of you, and would be 20 minutes later behind you. She holds out for 66 dates.
+fn behind_amina() -> Game {
+  Game.new(Morning { ..sample_morning, order: swapped(by_name, :you, :amina) })
+}
+
+test "a tip is put to the herder ahead, and it's still your turn whatever they answer" {
+  (dates, answer) = each((66, Answer.yes), (65, Answer.nearly), (0, Answer.no))
+  var game = behind_amina()
+  game.play(:tip(dates))
+  expect game.hearings.size == 1 and game.round == 1 and game.stage is :your_turn
+  expect game.hearings[0].proposal
+    == Proposal { proposer: :you, deal: Deal { order: by_name, dates: [-dates, dates, 0, 0, 0] } }
+
+  expect game.hearings[0].answers == [some(:yes), some(answer), none, none, none]
+  expect (game.market.order == by_name) == (answer is :yes)
+}
+
+test "there's one tip a day, whether it's struck or refused" {
+  var game = behind_amina()
+  game.play(:tip(each(0, 66)))
+  while game.stage is not :over {
+    if game.stage is :your_turn {
+      expect game.play(:tip(501)) fails Rejection.no_tip(:already_tipped)
+    }
+
+    game.play(if game.stage is :your_turn { :pass } else { :refuse })
+  }
+
+  var tomorrow = game.followed_by(game.morning)
+  tomorrow.play(:tip(500))
+  expect tomorrow.market.purse(:you) == 0
+}
+
+test "a tip that can't be made changes nothing" {
+  var first = Game.new(sample_morning), second = behind_amina()
+  expect first.play(:tip(501)) fails Rejection.no_tip(:nobody_ahead)
+  expect second.play(:tip(501)) fails Rejection.flawed(:cannot_pay(:you))
+  expect first == Game.new(sample_morning) and second == behind_amina()
+
+  second.play(:end_day)
+  expect second.play(:tip(66)) fails Rejection.out_of_turn
+}
 
 test "a tip that's struck drops your draft, and one that's refused leaves it" {
   // Amina holds out for 147 dates.
