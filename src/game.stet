@@ -190,20 +190,16 @@ fn Game.next_proposal(self) -> Proposal? {
   }
 
   // It searches with its own mind, and knows the others only by the camp's guesses.
-  claim before Searcher.best_deal(asker, _, _, _) {
+  claim before Searcher.best_deal(asker, _, _) {
     asker.herder != :you
       and asker.mind == @morning.mind(asker.herder)
       and identical(asker.guesses, @guesses[..])
   }
 
-  refused = @hearings.filter(past => not past.is_settled).map(past => past.proposal.deal)
-  refused_by_you = @hearings
-    .filter(past => past.answers[Int(Herder.you)] == :no and past.order_before == @market.order)
-    .map(past => past.proposal.deal)
   for wait in 0..computers.size {
     herder = computers[(@round - 1 + wait) % computers.size]
     searcher = Searcher { herder, mind: @morning.mind(herder), round: @round, guesses: @guesses }
-    if searcher.best_deal(@market, refused, refused_by_you) is some(deal) {
+    if searcher.best_deal(@market, @hearings) is some(deal) {
       return Proposal { proposer: herder, deal }
     }
   }

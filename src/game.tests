@@ -2,7 +2,7 @@ import ./line { moved, nearby_orders, swapped }
 import ./mind { Mind, Terms }
 import ./model { finishing_times }
 import ./player { Reply, Tip, Turn }
-import ./samples { blocking_amina, by_name, sample_morning }
+import ./samples { blocking_amina, by_name, refusal, sample_morning }
 
 // You let Amina go first. That saves her 8 minutes, which are worth 16 dates.
 fn sale_to_amina(price: Int) -> Deal {
@@ -180,11 +180,12 @@ fn Referee.proposal(self, round: Round) -> Proposal? {
   for herder in speaking_order(round) {
     searcher = Searcher { herder, mind: @morning.minds[Int(herder)], round, guesses: @guesses }
 
-    // Goes down the herder's deals, from the most promising, to one that it may offer.
-    var passed_over = copy @refused
-    while searcher.best_deal(@market, passed_over, []) is some(deal) {
+    // Goes down the herder's deals, from the most promising, to one that it may offer. The search
+    // is never told that you refused anything, so that the referee alone applies that rule.
+    var passed_over = @refused.map(deal => refusal(deal, :amina))
+    while searcher.best_deal(@market, passed_over) is some(deal) {
       if @best_refused.get((@market.order, deal.order)) is some(dates) and deal.dates[0] <= dates {
-        passed_over.push(deal)
+        passed_over.push(refusal(deal, :amina))
       } else {
         return Proposal { proposer: herder, deal }
       }

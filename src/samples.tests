@@ -1,7 +1,9 @@
-// The mornings that the tests share.
-import ./line { Camp, Order }
-import ./mind { Mind }
+// The mornings that the tests share, and a made-up refusal.
+import ./line { Camp, Herder, Order }
+import ./market { Deal }
+import ./mind { Answer, Mind }
 import ./morning { Morning }
+import ./record { Hearing, Proposal }
 import ./well { Well }
 
 // In `by_name` order, the herders finish after 11, 59, 67, 115 and 147 minutes.
@@ -24,4 +26,12 @@ pub const sample_morning = Morning {
 pub const blocking_amina = Morning {
   ..sample_morning,
   camp: Camp { ..camp, camels: [18, 2, 5, 12, 8] },
+}
+
+// The record of Bashir's offer of this deal, which one herder refused.
+pub fn refusal(deal: Deal, refuser: Herder, standing: Order = by_name) -> Hearing {
+  var answers: [Answer?; 5] = [none; 5]
+  answers[Int(refuser)] = :no
+  proposal = Proposal { proposer: :bashir, deal }
+  Hearing { round: 1, proposal, order_before: standing, answers, is_settled: false }
 }

@@ -1,9 +1,10 @@
-// How a computer herder looks for a deal. It's given its own mind and the camp's guesses, and so
-// can't know anyone else's urgency.
+// How a computer herder looks for a deal. It's given its own mind, the camp's guesses and the
+// day's record, and so can't know anyone else's urgency.
 import ./guess { Guess }
 import ./line { Herder, Order, nearby_orders }
 import ./market { Deal, Market }
 import ./mind { Mind, Round }
+import ./record { Hearing, beats_your_refusals }
 
 // How sure of each answer a proposer tries to be, from a gamble to a near certainty.
 const confidences = [0.3, 0.5, 0.7, 0.95]
@@ -37,20 +38,31 @@ fn Searcher.prospect(self, market: Market, deal: Deal) -> F64 {
   prospect
 }
 
-// A deal isn't offered twice, and a line that you refused only comes back with more dates for you.
-fn is_new(deal: Deal, refused: [Deal], refused_by_you: [Deal]) -> Bool {
-  you = Int(Herder.you)
-  not refused.has(deal)
-    and refused_by_you.all(past => past.order != deal.order or past.dates[you] < deal.dates[you])
+// A deal that anyone refused isn't offered again that day.
+fn was_refused(deal: Deal, hearings: [Hearing]) -> Bool {
+  hearings.any(past => not past.is_settled and past.proposal.deal == deal)
 }
 
-// Returns the most promising new deal that moves the searcher. `refused` has all of the day's
-// refused deals, and `refused_by_you` those that you refused from the line as it now stands.
-pub fn Searcher.best_deal(self, market: Market, refused: [Deal], refused_by_you: [Deal]) -> Deal? {
+// A line that you refused, from the one that's standing now, only comes back with more dates for
+// you.
+fn is_no_better_than_you_refused(deal: Deal, standing: Order, hearings: [Hearing]) -> Bool {
+  you = Int(Herder.you)
+  hearings.any(past => {
+    past.answers[you] == :no
+      and past.order_before == standing
+      and past.proposal.deal.order == deal.order
+      and past.proposal.deal.dates[you] >= deal.dates[you]
+  })
+}
+
+// Returns the most promising deal that moves the searcher, and that no refusal among the day's
+// hearings rules out.
+pub fn Searcher.best_deal(self, market: Market, hearings: [Hearing]) -> Deal? {
   claim if result is some(deal) {
     market.is_sound(deal)
       and @mind.gain(market.terms(deal, @herder)) > 0
-      and is_new(deal, refused, refused_by_you)
+      and not was_refused(deal, hearings)
+      and beats_your_refusals(deal, market.order, hearings)
   }
 
   var candidates = List<Deal>()
@@ -58,7 +70,10 @@ pub fn Searcher.best_deal(self, market: Market, refused: [Deal], refused_by_you:
     for confidence in confidences {
       deal = @priced(market, order, confidence) else continue
       is_worthwhile = @mind.answer(market.terms(deal, @herder), @round) is :yes
-      if is_worthwhile and market.flaw(deal) is none and is_new(deal, refused, refused_by_you) {
+      if is_worthwhile
+          and market.flaw(deal) is none
+          and not was_refused(deal, hearings)
+          and not is_no_better_than_you_refused(deal, market.order, hearings) {
         candidates.push(deal)
       }
     }

@@ -1,7 +1,7 @@
 import ./line { Camp }
 import ./mind { Terms, rounds }
 import ./morning { Morning }
-import ./samples { by_name, camp }
+import ./samples { by_name, camp, refusal }
 
 // Everyone but you is known to value a minute at one date.
 fn calm_camp() -> [Guess; 5] {
@@ -11,9 +11,9 @@ fn calm_camp() -> [Guess; 5] {
 
 const hurried = Mind { urgency: 6, bluff: 1 }
 
-fn bashirs_deal(guesses: [Guess; 5], refused: [Deal] = [], by_you: [Deal] = []) -> Deal? {
+fn bashirs_deal(guesses: [Guess; 5], hearings: [Hearing] = []) -> Deal? {
   searcher = Searcher { herder: :bashir, mind: hurried, round: rounds, guesses }
-  searcher.best_deal(Market.open(camp, by_name), refused, by_you)
+  searcher.best_deal(Market.open(camp, by_name), hearings)
 }
 
 test "a small herd in a hurry buys its way to the front" {
@@ -33,7 +33,7 @@ test "a herder who has been seen to sell time cheaply is offered less" {
 
 test "a refused deal isn't offered again" {
   first = bashirs_deal(calm_camp()) else panic("no deal")
-  expect bashirs_deal(calm_camp(), [first]) is some(second) and second != first
+  expect bashirs_deal(calm_camp(), [refusal(first, :amina)]) is some(second) and second != first
 }
 
 test "a line that you refused needs one date more for you, whatever the others were to get" {
@@ -42,14 +42,21 @@ test "a line that you refused needs one date more for you, whatever the others w
 
   (dates, is_offered) = each((-49, true), (48, true), (49, false), (50, false))
   refused = Deal { order: best.order, dates: [dates, 200, -200 - dates, 0, 0] }
-  expect (bashirs_deal(calm_camp(), by_you: [refused]) == best) == is_offered
+  expect (bashirs_deal(calm_camp(), [refusal(refused, :you)]) == best) == is_offered
+}
+
+test "a line may come back for less if someone else refused it, or you did from another line" {
+  best = bashirs_deal(calm_camp()) else panic("no deal")
+  richer = Deal { order: best.order, dates: [50, 9, -59, 0, 0] }
+  past = each(refusal(richer, :amina), refusal(richer, :you, line.swapped(by_name, :you, :daoud)))
+  expect bashirs_deal(calm_camp(), [past]) == best
 }
 
 test "a herder with nothing to gain proposes nothing" {
   guesses = calm_camp()
   searcher = Searcher { herder: :amina, mind: hurried, round: 1, guesses }
   alike = Camp { ..camp, camels: [10; 5] }
-  expect searcher.best_deal(Market.open(alike, [:amina, :bashir, :chadia, :daoud, :you]), [], [])
+  expect searcher.best_deal(Market.open(alike, [:amina, :bashir, :chadia, :daoud, :you]), [])
     is none
 }
 
@@ -58,7 +65,7 @@ test "a herder only offers to move or swap itself" (seed: Int, round: Round) {
   guesses = calm_camp()
   for herder in line.computers {
     searcher = Searcher { herder, mind: morning.mind(herder), round, guesses }
-    deal = searcher.best_deal(Market.open(morning.camp, morning.order), [], []) else continue
+    deal = searcher.best_deal(Market.open(morning.camp, morning.order), []) else continue
     is_swap = Herder.all.count(other => deal.order.find(other) != morning.order.find(other)) == 2
     is_move =
       deal.order.filter(other => other != herder) == morning.order.filter(other => other != herder)
