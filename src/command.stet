@@ -1,6 +1,6 @@
 // Reads one line of what the player types.
 import ./line { Herder, Place }
-import ./market { Amount, all_dates }
+import ./market { Amount }
 
 // A change to the offer that the player is drafting.
 pub type Edit =
@@ -35,22 +35,14 @@ pub type Mistake =
 pub fn parse(text: Str) -> Command {
   lower = commas_to_spaces(text.lower_ascii())
   var words = Words { items: lower.words().list() }
-  if words.items.is_empty() { return :blank }
-  if words.items is [only] and single_word(only) is some(word) { return :word(word) }
-  if words.items[0] == "notes" { return :notes(other_herder(words.items[1..])) }
-  if words.items[0] == "tip" { return :tip(tip_amount(words.items[1..])) }
+  first = words.next() else return :blank
+  if words.is_at_end() and single_word(first) is some(word) { return :word(word) }
 
-  var edits = List<Edit>()
-  while words.next() is some(verb) {
-    if verb == "offer" {
-      if words.next() is not none { fail Mistake.after_offer }
-      return :draft(edits, then_offer: true)
-    }
-
-    edits.push(words.edit_for(verb))
+  match first {
+    "notes" => words.notes()
+    "tip" => words.tip()
+    else => words.draft(first)
   }
-
-  :draft(edits, then_offer: false)
 }
 
 // A comma separates words, unless it has a digit on each side, as in 1,000.
@@ -83,20 +75,10 @@ table herder_named(name: Str) -> Herder? {
   else            => none
 }
 
-fn other_herder(names: [Str]) -> Herder {
-  if names is [name] and herder_named(name) is some(herder) and herder != :you { return herder }
-  fail Mistake.whose_notes
-}
-
-fn tip_amount(words: [Str]) -> Amount {
-  if words is [word] and word.to_int() is some(number) and Amount.of(number) is some(dates) {
-    return dates
-  }
-
-  fail Mistake.no_tip_amount
-}
-
+// The words of a line, and how far they have been read.
 type Words { items: List<Str>, at: Size = 0 }
+
+fn Words.is_at_end(self) -> Bool { @at == @items.size }
 
 fn Words.next(edit self) -> Str? {
   word = try @items.get(@at)
@@ -113,9 +95,39 @@ fn Words.herder_if_named(edit self) -> Herder? {
 
 fn Words.herder(edit self) -> Herder { @herder_if_named() else fail Mistake.no_herder }
 
-fn Words.number(edit self, low: Int, high: Int) -> Int? {
-  number = try (try @next()).to_int()
-  if low <= number <= high { number } else { none }
+fn Words.number(edit self) -> Int? { (try @next()).to_int() }
+
+fn Words.amount(edit self) -> Amount? { Amount.of(try @number()) }
+
+// The player counts places from 1.
+fn Words.place(edit self) -> Place? {
+  number = try @number()
+  if 1 <= number <= 5 { number - 1 } else { none }
+}
+
+fn Words.notes(edit self) -> Command {
+  if @herder_if_named() is some(herder) and herder != :you and @is_at_end() {
+    return :notes(herder)
+  }
+
+  fail Mistake.whose_notes
+}
+
+fn Words.tip(edit self) -> Command {
+  if @amount() is some(dates) and @is_at_end() { return :tip(dates) }
+  fail Mistake.no_tip_amount
+}
+
+// Reads edits until the line ends, or until the offer that has to end it.
+fn Words.draft(edit self, first_verb: Str) -> Command {
+  var edits = List<Edit>(), verb = first_verb
+  while verb != "offer" {
+    edits.push(@edit_for(verb))
+    verb = @next() else return :draft(edits, then_offer: false)
+  }
+
+  if not @is_at_end() { fail Mistake.after_offer }
+  :draft(edits, then_offer: true)
 }
 
 fn Words.edit_for(edit self, verb: Str) -> Edit {
@@ -126,7 +138,7 @@ fn Words.edit_for(edit self, verb: Str) -> Edit {
     }
     "move" => {
       herder = @herder_if_named() else :you
-      :move(herder, (@number(1, 5) else fail Mistake.no_place) - 1)
+      :move(herder, @place() else fail Mistake.no_place)
     }
     "order" => {
       var herders = [Herder.you; 5]
@@ -136,7 +148,7 @@ fn Words.edit_for(edit self, verb: Str) -> Edit {
     "pay" | "ask" => {
       herder = @herder()
       if herder == :you { fail Mistake.self_payment }
-      dates = @number(0, all_dates) else fail Mistake.no_amount
+      dates = @amount() else fail Mistake.no_amount
       :payment(herder, if verb == "pay" { dates } else { -dates })
     }
     else => fail if single_word(verb) is none { Mistake.unknown } else { Mistake.not_alone }
