@@ -62,10 +62,13 @@ pub spec fn names_no_payment(edits: [Edit]) -> Bool {
   every change in edits { change is not :payment(_, _) }
 }
 
+fn rearranges_anyone(edits: [Edit]) -> Bool { edits.any(change => change is not :payment(_, _)) }
+
+fn has_payment(edits: [Edit]) -> Bool { edits.any(change => change is :payment(_, _)) }
+
 // Whether the edits would drop this draft's payments, and give none of their own.
 pub fn Draft.is_left_unpaid_by(self, edits: [Edit]) -> Bool {
-  only_rearranges = not edits.is_empty() and edits.all(change => change is not :payment(_, _))
-  only_rearranges and @deal.dates != [0; 5]
+  @deal.dates != [0; 5] and rearranges_anyone(edits) and not has_payment(edits)
 }
 
 // Edits that rearrange anyone start afresh from `current`, the line as it stands.
@@ -78,8 +81,7 @@ pub fn Draft.edited(self, edits: [Edit], current: Order) -> Draft {
     if edits.is_empty() { result == self } else { result.deal.dates == [0; 5] }
   }
 
-  is_new = edits.any(change => change is not :payment(_, _))
-  var draft = if is_new { Draft.unpaid(current) } else { self }
+  var draft = if rearranges_anyone(edits) { Draft.unpaid(current) } else { self }
   for change in edits {
     match change {
       :swap(first, second) => draft.deal.order = swapped(draft.deal.order, first, second)
