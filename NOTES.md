@@ -7,7 +7,7 @@ These hold on every day of a season.
 2. Dates paid always equal dates received. Nobody pays without agreeing, or pays more than they have.
 3. The trough never gives more water than it holds.
 4. A computer herder never accepts, or proposes, a deal that leaves it worse off.
-5. Nobody else's true urgency or gain is shown before the season's results, and a computer herder goes only by its own urgency and by what was said aloud.
+5. Nobody else's true urgency or gain is shown before the season's results, and a computer herder goes only by its own urgency and by what was said aloud. What can be worked out from a public claim is fair play.
 6. A finished day never changes, and each herder's season gain is exactly the sum of their days' gains.
 7. Notes hold exactly what the herder said aloud in each decided offer, and reading them changes nothing.
 8. **Held-back offers.** A line that drops your draft's payments, and gives none of its own, never makes an offer. It leaves the line, the purses, the round and the camp's guesses as they were.
@@ -29,7 +29,7 @@ These hold on every day of a season.
 - A morning is kept if your best move or swap gains the camp at least 60 dates in all, and is otherwise drawn again.
 - Each day after the first has the well, herds and line of the next seed up from the last one used. A seed is skipped if it falls short of that 60 by this season's urgencies. After 9223372036854775807 comes 0.
 - A day begins as soon as the one before it ends, with a full trough and no draft.
-- An offer that's waiting is dropped by `next`, `quit` or the end of the input. It isn't accepted, teaches the camp nothing and leaves no note.
+- `quit` or the end of the input ends the whole season. Either of those, or `next`, drops an offer that's waiting. It isn't accepted, teaches the camp nothing and leaves no note.
 - The results cover every day begun. In a season of two days or more they name each day's best line, even if you stop on the first.
 
 ### Bargaining

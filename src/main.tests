@@ -24,11 +24,24 @@ test "the game ends when the input does" with scenarios {
 // With seed 7, these lines strike four bargains, and leave Chadia's offer awaiting your answer.
 const until_chadia_asks = "swap amina pay amina 160 offer\npass\npass\npass\npass\n"
 
+const readme: [u8] = embed "../README.md"
+
+// Whether the text is one whole indented block of README.md.
+fn is_block_in_readme(text: Str) -> Bool {
+  readme.contains("\n\n{text.lines().map(row => "    {row}\n").join("")}\n")
+}
+
 test "the README's example goes as it says" with scenarios {
   with_game(() => {
-    shown = run_command("--seed 7", input: "swap amina pay amina 160 offer\n").stdout
+    typed = "swap amina pay amina 160 offer\n"
+    shown = run_command("--seed 7", input: typed).stdout
     expect shown.contains("+160  claims that the delay costs 172\n")
     expect shown.contains("Amina agrees.\nThe bargain is struck.\n")
+
+    [.., prompt, reply] = shown.cut_text("\n\nAmina offers:").0.split_text("\n\n").list()
+      else panic("the opening comes first")
+    expect is_block_in_readme("stet build\ntmp/main --seed 7")
+    expect is_block_in_readme(prompt) and is_block_in_readme(typed) and is_block_in_readme(reply)
   })
 }
 
